@@ -1,0 +1,9 @@
+// Why a line is refused. The client gets `ERR name explanation`, and the connection is closed.
+pub table Rejection | explanation: Str {
+  unknown           | "that isn't a command, or it has the wrong number of fields"
+  invalid           | "a field is malformed or out of range"
+  full              | "a quota is used up"
+  down              | "try again later"
+}
+
+pub fn Rejection.line(self) -> Text { "ERR {@name} {@explanation}\n" }
