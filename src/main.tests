@@ -1,5 +1,5 @@
 // These tests run the real main on a simulated network, disk and clock.
-import server/scenarios { checkpoint, send_sigterm, write_bytes }
+import server/scenarios { checkpoint, power_loss, send_sigterm, start, write_bytes }
 
 with scenarios
 
@@ -24,10 +24,40 @@ test "a line that isn't a command closes the connection" {
 
 test "a shutdown doesn't wait for an idle instance" {
   with_server(() => {
-    expect send("web-1", "HELLO shop web-1 first 0") == "OK"
+    expect send("web-1", "HELLO shop web-1 first 0") == "OK next=1"
     since = checkpoint()
     send_sigterm()
     expect since.exit_codes() == [0]
     expect checkpoint().at - since.at < 1_000
+  })
+}
+
+test "an instance resumes after its last confirmed event, even after a power failure" {
+  with_server(() => {
+    expect send("before", "HELLO shop web-1 first 0") == "OK next=1"
+    expect send("before", "ALLOC 1 5 a0 8 1 cart.c:9\nFREE 2 6 a0\nTICK 3 7") == "OK next=4"
+    power_loss()
+    start([])
+    expect send("after", "HELLO shop web-1 first 0") == "OK next=4"
+    expect send("after", "TICK 3 7") == "OK next=4"
+    expect send("after", "TICK 4 6").starts_with("ERR backward")
+  })
+}
+
+test "events need a HELLO, and a run that hasn't ended" {
+  with_server(() => {
+    expect send("stranger", "TICK 1 0").starts_with("ERR no_hello")
+    expect send("old", "HELLO shop web-1 first 0") == "OK next=1"
+    expect send("new", "HELLO shop web-1 second 0") == "OK next=1"
+    expect send("old", "TICK 1 0").starts_with("ERR ended")
+  })
+}
+
+test "the events before a refused line are kept, and those after it aren't" {
+  refused = each("FREE 2 4 a", "FREE 2 6 nowhere")
+  with_server(() => {
+    reply = send("first", "HELLO shop web-1 first 0\nFREE 1 5 a\n{refused}\nTICK 3 7")
+    expect reply.starts_with("OK next=1\nERR ")
+    expect send("again", "HELLO shop web-1 first 0") == "OK next=2"
   })
 }

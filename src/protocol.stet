@@ -1,9 +1,10 @@
 // Parses the lines that clients send. README.md describes them.
+import ./events { Action, Event }
 import ./rejection { Rejection }
 import ./runs { Hello }
-import ./units { Millis, Name }
+import ./units { Bytes, Millis, Name, Sequence, Site }
 
-pub type Request = hello(Hello)
+pub type Request = hello(Hello) | event(Event)
 
 pub fn parse(line: [u8]) -> Request {
   text = line.utf8() else fail Rejection.invalid
@@ -14,9 +15,45 @@ pub fn parse(line: [u8]) -> Request {
       run: parse_name(run),
       startup: parse_millis(startup),
     })
+    ["ALLOC", sequence, uptime, address, size, weight, _, ..] => {
+      site = parse_site(after_words(text, 6))
+      event(sequence, uptime, :allocate(parse_address(address), parse_bytes(size, weight), site))
+    }
+    ["FREE", sequence, uptime, address] => event(sequence, uptime, :release(parse_address(address)))
+    ["TICK", sequence, uptime] => event(sequence, uptime, :tick)
     else => fail Rejection.unknown
   }
 }
+
+fn event(sequence: Str, uptime: Str, take action: Action) -> Request {
+  :event(Event {
+    sequence: Sequence.of(parse_number(sequence)) else fail Rejection.invalid,
+    uptime: parse_millis(uptime),
+    action,
+  })
+}
+
+// A site may have spaces in it, so it's all that follows a line's other fields.
+fn after_words(text: Str, count: Int) -> Str {
+  var rest = text.trim()
+  for word in text.words().list().first_items(count) { rest = rest.trim_prefix(word).trim_start() }
+
+  rest
+}
+
+fn parse_address(word: Str) -> u64 {
+  digits = word.strip_prefix("0x") else word.trim_prefix("0X")
+  digits.parse_digits_u64(16) else fail Rejection.invalid
+}
+
+fn parse_bytes(size: Str, weight: Str) -> Bytes {
+  objects = parse_number(weight)
+  if objects == 0 { fail Rejection.invalid }
+  bytes = parse_number(size).checked_mul(objects) else fail Rejection.invalid
+  Bytes.of(bytes) else fail Rejection.invalid
+}
+
+fn parse_site(text: Str) -> Site { Site.of(text) else fail Rejection.invalid }
 
 fn parse_name(word: Str) -> Name { Name.of(word) else fail Rejection.invalid }
 

@@ -2,6 +2,9 @@
 pub table Rejection | explanation: Str {
   unknown           | "that isn't a command, or it has the wrong number of fields"
   invalid           | "a field is malformed or out of range"
+  no_hello          | "send HELLO before any event"
+  backward          | "an event's uptime is less than the one before"
+  ended             | "this run has ended"
   full              | "a quota is used up"
   down              | "try again later"
 }

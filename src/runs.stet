@@ -1,5 +1,7 @@
 // A run is one life of an instance's process, from its start to its restart.
-import ./units { Millis, Name }
+import ./events { Event }
+import ./rejection { Rejection }
+import ./units { Millis, Name, Sequence }
 
 // The collector's own number for a run. No two runs ever share one.
 pub type RunId = Int
@@ -15,6 +17,32 @@ pub fn Hello.key(self) -> InstanceKey { (@service, @instance) }
 pub data Run {
   id: RunId,
   name: Name,
-  startup: Millis,   // What's allocated up to this uptime is startup memory.
-  heard_at: Moment,  // By the collector's clock.
+  startup: Millis,     // What's allocated up to this uptime is startup memory.
+  heard_at: Moment,    // By the collector's clock.
+  uptime: Millis = 0,  // That of the latest event. Ages are measured up to here.
+  last_sequence: Int = 0,
+  last_lost: Int = 0,  // The number of the latest event that was skipped, or 0 if none was.
+  gaps: Int = 0,
+} where 0 <= last_lost <= last_sequence
+
+pub fn Run.next_sequence(self) -> Int { @last_sequence + 1 }
+
+// Moves the run on to an event, and notes any gap before it. Returns false, and changes nothing, if
+// the run is already past it.
+pub fn Run.accept(edit self, event: Event) -> Bool {
+  if event.sequence <= @last_sequence { return false }
+  if event.uptime < @uptime { fail Rejection.backward }
+
+  follows_gap = event.sequence > @next_sequence()
+  @last_sequence = event.sequence
+  @uptime = event.uptime
+  if follows_gap {
+    @last_lost = event.sequence - 1
+    @gaps += 1
+  }
+
+  true
 }
+
+// Whether a lost event could have released the object that event `allocation` made.
+pub fn Run.is_uncertain(self, allocation: Sequence) -> Bool { allocation < @last_lost }

@@ -1,6 +1,8 @@
 // The stored data, and the changes that can be made to it.
 import server/saved_state
 import server/store
+import ./events { Event }
+import ./heaps { Heaps }
 import ./rejection { Rejection }
 import ./runs { Hello, InstanceKey, Run, RunId }
 
@@ -9,6 +11,7 @@ const max_instances = 10_000
 pub type State {
   // The current run of each instance.
   pub readonly runs: store.Table<InstanceKey, Run> = store.Table(),
+  pub readonly heaps: Heaps = Heaps(),
   last_run_id: RunId = 0,
 }
 
@@ -35,4 +38,35 @@ pub fn State.greet(edit self, hello: Hello, now: Moment) -> Run {
 
   @runs.put(hello.key(), run)
   run
+}
+
+// Records events from the run `id` of an instance, up to the first that's refused, and returns the
+// reason for that. Those before it stay, so the instance can tell which one it was.
+pub fn State.record(
+  edit self,
+  key: InstanceKey,
+  id: RunId,
+  batch: [Event],
+  now: Moment,
+) -> (Run, Rejection?) {
+  var run = @runs.get(key) else fail Rejection.ended
+  if run.id != id { fail Rejection.ended }
+
+  var rejection: Rejection? = none
+  for event in batch {
+    run = after_event(edit @heaps, run, event) catch reason {
+      rejection = reason
+      break
+    }
+  }
+
+  run.heard_at = now
+  @runs.put(key, run)
+  (run, rejection)
+}
+
+fn after_event(edit alive: Heaps, run: Run, event: Event) -> Run {
+  var next = run
+  if next.accept(event) { alive.apply(next, event) }
+  next
 }

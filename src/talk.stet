@@ -2,10 +2,9 @@
 import error
 import net
 import server/listener
-import server/rules
+import ./feeds { Feed }
 import ./protocol
 import ./rejection { Rejection }
-import ./state { database }
 
 const max_line_size = 2_048
 
@@ -13,6 +12,7 @@ pub const options: listener.Options = listener.Options {
   idle_timeout: 5m,
   shutdown_timeout: 4s,
   files_per_connection: 0,
+  memory_per_connection: 256 << 10,
 }
 
 pub fn handle_connection(edit connection: listener.Connection) {
@@ -29,16 +29,44 @@ pub fn handle_connection(edit connection: listener.Connection) {
 }
 
 fn serve_requests(edit connection: listener.Connection) {
+  var feed: Feed? = none
   loop {
-    connection.mark_idle()  // A shutdown doesn't wait for a connection that is between requests.
-    match protocol.parse(connection.read_line(max_line_size)) {
+    // Events that arrived together are saved together, before the connection waits for more.
+    if not connection.buffered().has('\n') {
+      save_pending(edit feed)
+      connection.mark_idle()
+    }
+
+    request = protocol.parse(connection.read_line(max_line_size)) catch e {
+      save_pending(edit feed)
+      fail e
+    }
+
+    if request is not :event(_) { save_pending(edit feed) }
+    match take request {
       :hello(hello) => {
-        _ = database.change(rules.no_caller(), (state, tx) => state.greet(hello, tx.now))
-        connection.send("OK\n")
+        opened = Feed.open(hello)
+        connection.send(confirmation(opened))
+        feed = opened
+      }
+      :event(event) => {
+        edit opened = feed else fail Rejection.no_hello
+        wants_reply = event.action is :tick
+        opened.add(event)
+        if wants_reply {
+          opened.save()
+          connection.send(confirmation(opened))
+        }
       }
     }
   }
 }
+
+fn save_pending(edit feed: Feed?) {
+  if edit feed is some(opened) { opened.save() }
+}
+
+fn confirmation(feed: Feed) -> Text { "OK next={feed.saved.next_sequence()}\n" }
 
 pub fn send_goodbye(socket: net.Conn, reason: listener.EndReason) {
   match reason {

@@ -1,0 +1,31 @@
+// One connection's events, on their way to the store. They're saved in batches, since each change
+// waits for the disk.
+import server/rules
+import ./events { Event }
+import ./runs { Hello, InstanceKey, Run }
+import ./state { database }
+
+const max_batch_size = 2_000
+
+pub type Feed { key: InstanceKey, pub readonly saved: Run, pending: List<Event> = [] }
+
+pub fn Feed.open(hello: Hello) -> Feed {
+  saved = database.change(rules.no_caller(), (state, tx) => state.greet(hello, tx.now))
+  Feed { key: hello.key(), saved }
+}
+
+pub fn Feed.add(edit self, take event: Event) {
+  @pending.push(event)
+  if @pending.size >= max_batch_size { @save() }
+}
+
+pub fn Feed.save(edit self) {
+  if @pending.is_empty() { return }
+  (saved, rejection) = database.change(rules.no_caller(), (state, tx) => {
+    state.record(@key, @saved.id, @pending, tx.now)
+  })
+
+  @saved = saved
+  @pending = []
+  if rejection is some(reason) { fail reason }
+}

@@ -1,0 +1,39 @@
+test "a site is the rest of its line, and a sample stands for its size times its weight" {
+  action = Action.allocate(0xffff_ffff_ffff_ffff, 4_800, "Cart::add(int,  é) cart.cc:9")
+  expect parse("ALLOC  7 1500 0xFFFFffffffffffff 48 100  Cart::add(int,  é) cart.cc:9 ")
+    == :event(Event { sequence: 7, uptime: 1_500, action })
+}
+
+test "an address is the same however it's spelled" {
+  expect parse("FREE 1 0 {each("ab", "0xAB", "0XaB", "0x00ab")}")
+    == :event(Event { sequence: 1, uptime: 0, action: :release(0xab) })
+}
+
+test "a line of the wrong shape isn't a command" {
+  expect parse(each("", "tick 1 0", "TICK 1", "FREE 1 0 a b", "ALLOC 1 0 a 8 1")) fails :unknown
+}
+
+test "a field that's malformed or out of range is refused" {
+  for line in [
+    "HELLO shop wéb first 0",
+    "HELLO shop web first -1",
+    "TICK 0 0",
+    "TICK 9223372036854775807 0",
+    "TICK 1 3155760000001",
+    "TICK 1 18446744073709551615",
+    "FREE 1 0 0x",
+    "FREE 1 0 0x10000000000000000",
+    "ALLOC 1 0 a 8 0 site",
+    "ALLOC 1 0 a 1099511627777 1 site",
+    "ALLOC 1 0 a 4294967296 4294967296 site",
+    "ALLOC 1 0 a 8 1 \u{1b}[2Jsite",
+  ] {
+    expect parse(line) fails :invalid
+  }
+}
+
+test "no line makes the parser panic" (rest: List<u8>) {
+  _ = parse(concat([each("", "HELLO a b c ", "FREE 1 1 ", "ALLOC 1 1 a 1 1 "), rest])) catch _ {
+    return
+  }
+}
