@@ -5,6 +5,11 @@ pub const ms_per_day = 86_400_000
 // A time since an instance's process started, or a length of time, of up to a century.
 pub type Millis = Int where 0 <= it <= 36_525 * ms_per_day
 
+pub const shortest_period = 60_000
+
+// The length of the periods that survivors are sorted into.
+pub type Period = Millis where it >= shortest_period
+
 // An event's number. Each run counts its events from 1.
 pub type Sequence = Int where 1 <= it <= 1 << 62
 

@@ -1,0 +1,85 @@
+// Decides whether one site leaks in one run.
+import ./trends { Survivor, Trend }
+import ./units { Millis, Period }
+
+// From the most worrying to the least.
+pub table Verdict | is_suspect: Bool {
+  leak            | true  // It keeps leaving objects behind, with or without the uncertain ones.
+  uncertain       | true  // Whether it does depends on objects that may have been released in a gap.
+  warming         | false  // It leaves less and less.
+  cycling         | false  // It releases objects as old as its older survivors.
+  settled         | false  // It left objects in only a few periods.
+  young           | false  // Its survivors aren't old enough to judge.
+  startup         | false  // All of its survivors are from startup.
+  clear           | false  // It has no survivors.
+}
+
+// The total of a site's objects that were released at about one age.
+pub data Released { age: Millis, bytes: i128 }
+
+// What's known of one site in a run that has been up for `uptime`.
+pub data History {
+  startup: Millis,
+  uptime: Millis,
+  survivors: List<Survivor> = [],
+  released: List<Released> = [],
+}
+
+// A verdict, with the evidence for it.
+pub data Finding {
+  verdict: Verdict,
+  trend: Trend?,
+  samples: Int,
+  live_bytes: Int,
+  uncertain_bytes: Int,  // This is a part of `live_bytes`, and so is the next.
+  startup_bytes: Int,
+}
+
+pub fn Finding.growth_per_day(self) -> i128 {
+  if @verdict.is_suspect and @trend is some(trend) { trend.bytes_per_day() } else { 0 }
+}
+
+pub fn examine(history: History, min_period: Period) -> Finding {
+  survivors = history.survivors
+  (verdict, trend) = judge(history, min_period)
+  Finding {
+    verdict,
+    trend,
+    samples: survivors.size,
+    live_bytes: survivors.sum(each => each.bytes),
+    uncertain_bytes: survivors.filter(each => each.is_uncertain).sum(each => each.bytes),
+    startup_bytes: survivors.filter(each => each.born <= history.startup).sum(each => each.bytes),
+  }
+}
+
+// Uncertain objects can make a leak out of lost releases, and leaving them out can make one out of
+// a cache's last few entries. So the site is judged both ways.
+fn judge(history: History, min_period: Period) -> (Verdict, Trend?) {
+  if history.survivors.is_empty() { return (:clear, none) }
+  possible = history.survivors.filter(each => each.born > history.startup)
+  if possible.is_empty() { return (:startup, none) }
+  certain = possible.filter(each => not each.is_uncertain)
+
+  possible_trend = trends.find(possible, history.uptime, min_period)
+  certain_trend = trends.find(certain, history.uptime, min_period)
+  match (classify(possible_trend, history.released), classify(certain_trend, history.released)) {
+    (:leak, :leak) => (:leak, certain_trend)
+    (:leak, _) => (:uncertain, possible_trend)
+    (_, :leak) => (:uncertain, certain_trend)
+    (verdict, _) => (verdict, possible_trend)
+  }
+}
+
+fn classify(found: Trend?, released: [Released]) -> Verdict {
+  trend = found else return :young
+  if releases_old_objects(trend, released) { return :cycling }
+  if not trend.is_recurring() { return :settled }
+  if trend.is_tapering() { :warming } else { :leak }
+}
+
+// A cache that expires its entries has survivors of every age, as a leak does. What tells them
+// apart is that a fifth or more of the bytes that grew old have been released.
+fn releases_old_objects(trend: Trend, released: [Released]) -> Bool {
+  released_old = released.filter(each => each.age >= trend.old_age()).sum(each => each.bytes)
+  released_old > 0 and 4 * released_old >= trend.old_bytes()
+}

@@ -1,0 +1,97 @@
+const minute = 60_000
+const hour = 60 * minute
+const day = 24 * hour
+
+// An object of 1,000 bytes every `step`, from `from` until before `to`.
+fn steady(from: Int, to: Int, step: Int = 10 * minute) -> List<Survivor> {
+  List.filled_by((to - from).ceil_div(step), i => Survivor { born: from + i * step, bytes: 1_000 })
+}
+
+// A cache of 2,000 entries, whose misses fall by a factor of e in each `pace`.
+fn warming_cache(pace: Int, uptime: Int) -> List<Survivor> {
+  entries = List.filled_by(2_000, i => {
+    born = -F64(pace) * (1.0 - F64(i) / 2_000.0).ln()
+    Survivor { born: born.to_int() else panic("it's finite"), bytes: 1_000 }
+  })
+
+  entries.filter(each => each.born <= uptime)
+}
+
+fn with_gap_at(gap: Int, survivors: [Survivor]) -> List<Survivor> {
+  survivors.map(each => Survivor { ..each, is_uncertain: each.born < gap })
+}
+
+fn finding_at(uptime: Int, survivors: List<Survivor>, released: List<Released> = []) -> Finding {
+  examine(History { startup: 10 * minute, uptime, survivors, released }, hour)
+}
+
+test "a steady leak is found after nine periods, with its growth" {
+  expect finding_at(10 * hour - 1, steady(hour, 10 * hour)).verdict == :young
+
+  found = finding_at(10 * hour, steady(hour, 10 * hour))
+  expect found.verdict == :leak
+  expect found.trend == Trend { start: hour, period: hour, left: [6_000; 8] }
+  expect found.growth_per_day() == 144_000
+}
+
+test "a leak in a nightly job is found" {
+  expect finding_at(10 * day, steady(hour, 10 * day, day)).verdict == :leak
+}
+
+test "a leak is found beside a large burst from the same site, even if it began much later" {
+  burst = steady(hour, 2 * hour, 1_000)
+  expect finding_at(20 * day, burst + steady(each(hour, 19 * day), 20 * day)).verdict == :leak
+}
+
+test "one old object that was released doesn't clear a leak, and nor do many young ones" {
+  released: List<Released> = [
+    Released { age: 9 * day, bytes: 1_000 },
+    Released { age: hour, bytes: 1 << 50 },
+  ]
+  expect finding_at(10 * day, steady(hour, 10 * day), released).verdict == :leak
+}
+
+test "memory from startup isn't a leak, however long startup takes" {
+  history = History { startup: 2 * day, uptime: 2 * day + 1, survivors: steady(0, 2 * day + 1) }
+  found = examine(history, hour)
+  expect found.verdict == :startup and found.startup_bytes == found.live_bytes
+  expect found.growth_per_day() == 0
+}
+
+test "a cache is warming while it fills more and more slowly, and then settled" {
+  uptime = each(1..7) * day
+  expect finding_at(uptime, warming_cache(day, uptime)).verdict == :warming
+  expect finding_at(30 * day, warming_cache(day, 30 * day)).verdict == :settled
+}
+
+test "a cache that expires its entries is cycling" {
+  released: List<Released> = [Released { age: 2 * day, bytes: 144_000 }]
+  expect finding_at(3 * day, steady(day, 3 * day), released).verdict == :cycling
+}
+
+test "after a gap a leak is uncertain, until it has shown itself again" {
+  leak = with_gap_at(5 * day, steady(hour, 6 * day))
+  soon_after = finding_at(5 * day, leak.filter(each => each.born <= 5 * day))
+  expect soon_after.verdict == :uncertain
+  expect soon_after.uncertain_bytes == soon_after.live_bytes - 1_000
+
+  later = finding_at(6 * day, leak)
+  expect later.verdict == :leak and later.trend?.start == 5 * day
+}
+
+test "a gap doesn't turn a warming cache into a leak" {
+  cache = with_gap_at(4 * day - 10 * hour, warming_cache(2 * day, 4 * day))
+  expect finding_at(4 * day, cache).verdict == :uncertain
+}
+
+test "no survivors, empty objects and a century of uptime are no leak" {
+  expect finding_at(day, []).verdict == :clear
+  empty = steady(hour, day).map(each => Survivor { ..each, bytes: 0 })
+  expect finding_at(day, empty).verdict == :settled
+  expect finding_at(36_525 * day, steady(hour, day)).verdict == :settled
+}
+
+test "the order of the survivors doesn't matter" (history: History, min_period: Period) {
+  backward = History { ..history, survivors: history.survivors.reversed() }
+  expect examine(backward, min_period) == examine(history, min_period)
+}

@@ -1,0 +1,79 @@
+// Sorts one site's survivors by age, to see whether it leaves objects behind in period after
+// period. The periods stretch to cover the survivors' ages, so a nightly job shows up as well as a
+// busy handler does.
+import ./units { Bytes, Millis, Period }
+
+const period_count = 8
+
+// Two periods may be empty, since traffic pauses and samples are sparse.
+const min_occupied_periods = 6
+
+pub data Survivor { born: Millis, bytes: Bytes, is_uncertain: Bool = false }
+
+// `left` has the bytes that are still alive from each period, oldest first. One more period follows
+// those, up to the present. Its objects are too young to count as left behind.
+pub data Trend { start: Millis, period: Period, left: [Int; period_count] }
+
+// Returns the longest stretch up to `now` in which the site kept leaving objects, or if there's
+// none, the stretch from its oldest survivor. Returns none if even that is too short to judge.
+pub fn find(survivors: [Survivor], now: Millis, min_period: Period) -> Trend? {
+  whole = try measure(survivors, 0, now, min_period)
+
+  // Old objects mustn't hide a leak that began later, so look again after each silence.
+  var trend = whole
+  while not trend.is_recurring() {
+    trend = measure(survivors, trend.end_of_first_silence(), now, min_period) else return whole
+  }
+
+  trend
+}
+
+// Measures from the oldest survivor that was born at `since` or later.
+fn measure(survivors: [Survivor], since: Int, now: Millis, min_period: Period) -> Trend? {
+  start = try survivors.filter(each => each.born >= since).map(each => each.born).min()
+  period = (now - start) / (period_count + 1)
+  if period < min_period { return none }
+
+  var left = [0; period_count]
+  for i in 0..period_count { left[i] = bytes_born(survivors, start + i * period, period) }
+
+  Trend { start, period, left }
+}
+
+fn bytes_born(survivors: [Survivor], from: Int, length: Int) -> Int {
+  survivors.sum(each => if from <= each.born < from + length { each.bytes } else { 0 })
+}
+
+pub fn Trend.is_recurring(self) -> Bool { @left.count(bytes => bytes > 0) >= min_occupied_periods }
+
+fn Trend.end_of_first_silence(self) -> Int {
+  empty = @left.find(0) else panic("a trend that doesn't recur has an empty period")
+  @start + (empty + 1) * @period
+}
+
+fn Trend.older_half(self) -> [Int] { @left[..period_count / 2] }
+
+fn Trend.newer_half(self) -> [Int] { @left[period_count / 2..] }
+
+// Whether less and less is left behind, as a cache fills. A fall by half is enough. Sampling alone
+// can cause a fall by a quarter, so that counts only if every newer period is below every older
+// one.
+pub fn Trend.is_tapering(self) -> Bool {
+  (older, newer) = (@older_half(), @newer_half())
+  is_consistent = newer.all(late => older.all(early => late < early))
+  (before, after) = (middle_total(older), middle_total(newer))
+  2 * after <= before or (is_consistent and 4 * after <= 3 * before)
+}
+
+// Leaves out the largest and the smallest, so that one burst or one lull doesn't decide.
+fn middle_total(periods: [Int]) -> Int { periods.sorted()[1..periods.size - 1].sum() }
+
+// Every survivor from the older half has lived at least this long.
+pub fn Trend.old_age(self) -> Int { (period_count / 2 + 1) * @period }
+
+pub fn Trend.old_bytes(self) -> Int { @older_half().sum() }
+
+// The pace of the newer half.
+pub fn Trend.bytes_per_day(self) -> i128 {
+  i128(@newer_half().sum()) * units.ms_per_day / (period_count / 2 * @period)
+}
