@@ -1,8 +1,10 @@
 // The sampled objects that are alive in each run.
 import server/store
 import ./events { Event }
+import ./findings { History, Released }
 import ./rejection { Rejection }
 import ./runs { Run, RunId }
+import ./trends { Survivor }
 import ./units { Bytes, Millis, Sequence, Site }
 
 // These keep one instance from filling the collector.
@@ -17,7 +19,9 @@ pub data Object { site: SiteId, bytes: Bytes, born: Millis, sequence: Sequence }
 
 pub type Heaps {
   pub readonly objects: store.Table<(RunId, u64), Object> = store.Table(),
-  pub readonly sites: store.Table<(RunId, Site), SiteId> = store.Table(),
+  sites: store.Table<(RunId, Site), SiteId> = store.Table(),
+  // The bytes that each site has released, by their rounded age.
+  released: store.Table<(RunId, SiteId, Millis), i128> = store.Table(),
 }
 
 pub Heaps is store.Tables
@@ -34,9 +38,19 @@ pub fn Heaps.apply(edit self, run: Run, event: Event) {
       }
 
       site = @site_id(run.id, site_name)
+
+      // The address's last object ends here. If it's uncertain, nobody knows how long it lived.
+      if @objects.get(key) is some(previous) and not run.is_uncertain(previous.sequence) {
+        @note_release(run, previous)
+      }
+
       @objects.put(key, Object { site, bytes, born: event.uptime, sequence: event.sequence })
     }
-    :release(address) => @objects.remove((run.id, address))
+    :release(address) => {
+      object = @objects.get((run.id, address)) else return  // It wasn't sampled, or that was lost.
+      @note_release(run, object)
+      @objects.remove((run.id, address))
+    }
     :tick => {}
   }
 }
@@ -47,4 +61,41 @@ fn Heaps.site_id(edit self, run: RunId, site: Site) -> SiteId {
   if id >= max_sites_per_run { fail Rejection.full }
   @sites.insert((run, site), id)
   id
+}
+
+fn Heaps.note_release(edit self, run: Run, object: Object) {
+  age = run.uptime - object.born
+  if age < units.shortest_period or object.born <= run.startup { return }
+  key = (run.id, object.site, rounded_age(age))
+  @released.put(key, (@released.get(key) else 0) + object.bytes)
+}
+
+// Rounds down by less than an eighth, so that a site's releases need few rows.
+fn rounded_age(age: Millis) -> Millis {
+  var step = 1
+  while step * 16 <= age { step *= 2 }
+
+  age - age % step
+}
+
+// Returns the history of every site that the run has reported.
+pub fn Heaps.histories(self, run: Run) -> Map<Site, History> {
+  empty = History { startup: run.startup, uptime: run.uptime }
+  var by_id = List.filled(@sites.count_under(run.id), empty)
+  for row in @objects.all().under(run.id) {
+    Object { site, bytes, born, sequence } = row.value()
+    by_id[site].survivors.push(Survivor { born, bytes, is_uncertain: run.is_uncertain(sequence) })
+  }
+
+  for row in @released.all().under(run.id) {
+    (_, site, age) = row.key()
+    by_id[site].released.push(Released { age, bytes: row.value() })
+  }
+
+  var by_name = Map<Site, History>()
+  for row in @sites.all().under(run.id) {
+    by_name[row.key().1] = replace(edit by_id[row.value()], empty)
+  }
+
+  by_name
 }

@@ -1,4 +1,4 @@
-// leakfinder --listen HOST:PORT
+// leakfinder --listen HOST:PORT [--period 1h]
 //
 // Collects sampled allocations and releases, and reports the code that leaks. README.md describes
 // the protocol.
@@ -10,18 +10,20 @@ import server/listener
 import server/saved_state
 import ./state { database }
 import ./talk
+import ./units { Period }
 
 data Options is cli.Cli {
-  listen: net.Address,  // where instances and developers connect
+  listen: net.Address,    // where instances and developers connect
+  period: Duration = 1h,  // the shortest period that survivors are sorted into
 }
 
-fn run_listener(address: net.Address) {
+fn run_listener(address: net.Address, min_period: Period) {
   has_listened = listener.serve(
     address.host,
     address.port,
     talk.options,
     port => Console.line("listening on {address.line_with_port(port)}"),
-    connection => talk.handle_connection(edit connection),
+    connection => talk.handle_connection(edit connection, min_period),
     talk.send_goodbye,
   )
   if not has_listened { tasks.quit(1) }
@@ -30,7 +32,9 @@ fn run_listener(address: net.Address) {
 fn main() {
   system.private_file_modes()
   options = cli.read<Options>("leakfinder")
+  min_period = Period.of(options.period.ms())
+    else fail cli.invalid("leakfinder", "--period must be from a minute to a century")
   with saved_state.Store = database.open() {
-    database.upkeep().run(() => run_listener(options.listen))
+    database.upkeep().run(() => run_listener(options.listen, min_period))
   }
 }

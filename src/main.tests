@@ -1,5 +1,6 @@
 // These tests run the real main on a simulated network, disk and clock.
 import server/scenarios { checkpoint, power_loss, send_sigterm, start, write_bytes }
+import ./helpers { hourly_leaks }
 
 with scenarios
 
@@ -10,6 +11,30 @@ fn with_server(scenario: fn()) {
 // Sends lines on the named connection, which stays open, and returns the reply.
 fn send(connection: Str, lines: Str) -> Text {
   write_bytes(connection, "{lines}\n", 10s).bytes().utf8_lossy().trim_end()
+}
+
+const cart_leak = "verdict=leak growth_per_day=120 instances=1/1 live=50 uncertain=0 site=cart.c:9"
+
+fn leaking_run(instance: Str) -> Text {
+  events = hourly_leaks([("cart.c:9", 5)]).join("\n")
+  "HELLO shop {instance} first 0\n{events}\nTICK 11 36000000"
+}
+
+test "a developer sees what an instance has reported" {
+  with_server(() => {
+    expect send("dev", "INSTANCES") == "OK 0"
+    expect send("web-1", leaking_run("web-1")) == "OK next=1\nOK next=12"
+    expect send("dev", "SUSPECTS shop") == "OK 1\n{cart_leak}"
+    expect send("dev", "INSTANCES")
+      .starts_with("OK 1\nservice=shop instance=web-1 run=first uptime_ms=36000000 gaps=0 heard=")
+  })
+}
+
+test "a longer --period asks for more evidence" {
+  scenarios.run(main, settings: ["--listen", "127.0.0.1:8090", "--period", "2h"], () => {
+    _ = send("web-1", leaking_run("web-1"))
+    expect send("dev", "SITES shop").starts_with("OK 1\nverdict=young")
+  })
 }
 
 test "a line that isn't a command closes the connection" {

@@ -4,7 +4,13 @@ import ./rejection { Rejection }
 import ./runs { Hello }
 import ./units { Bytes, Millis, Name, Sequence, Site }
 
-pub type Request = hello(Hello) | event(Event)
+pub type Query =
+  | instances
+  | suspects(service: Name)
+  | sites(service: Name)
+  | evidence(service: Name, site: Site)
+
+pub type Request = hello(Hello) | event(Event) | query(Query)
 
 pub fn parse(line: [u8]) -> Request {
   text = line.utf8() else fail Rejection.invalid
@@ -21,6 +27,12 @@ pub fn parse(line: [u8]) -> Request {
     }
     ["FREE", sequence, uptime, address] => event(sequence, uptime, :release(parse_address(address)))
     ["TICK", sequence, uptime] => event(sequence, uptime, :tick)
+    ["INSTANCES"] => :query(:instances)
+    ["SUSPECTS", service] => :query(:suspects(parse_name(service)))
+    ["SITES", service] => :query(:sites(parse_name(service)))
+    ["EVIDENCE", service, _, ..] => {
+      :query(:evidence(parse_name(service), parse_site(after_words(text, 2))))
+    }
     else => fail Rejection.unknown
   }
 }

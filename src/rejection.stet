@@ -5,6 +5,7 @@ pub table Rejection | explanation: Str {
   no_hello          | "send HELLO before any event"
   backward          | "an event's uptime is less than the one before"
   ended             | "this run has ended"
+  missing           | "no current run has that service or site"
   full              | "a quota is used up"
   down              | "try again later"
 }

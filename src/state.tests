@@ -1,17 +1,4 @@
-import ./protocol
-
-const now = Moment.epoch()
-const web_1 = Hello { service: "shop", instance: "web-1", run: "first", startup: 0 }
-
-fn State.send(edit self, hello: Hello, lines: [Str]) {
-  batch = lines.map(line => {
-    :event(event) = protocol.parse(line) else panic("not an event")
-    event
-  })
-
-  (_, refusal) = @record(hello.key(), @greet(hello, now).id, batch, now)
-  if refusal is some(reason) { fail reason }
-}
+import ./helpers { now, send, web_1 }
 
 // Each live object of an instance as BYTES@BORN, in order of address, with a ? if it's uncertain.
 fn State.alive(self, hello: Hello) -> List<Text> {
@@ -37,42 +24,42 @@ test "at the quota a new instance is refused, and a known one can still restart"
 
 test "a reused address is a new object, whether or not its release was seen" {
   var state = State()
-  state.send(web_1, ["ALLOC 1 10 a 8 1 x", "ALLOC 2 10 b 8 1 x", "FREE 3 20 a"])
-  state.send(web_1, ["ALLOC 4 30 a 16 1 y", "ALLOC 5 40 b 32 1 y"])
+  send(edit state, web_1, ["ALLOC 1 10 a 8 1 x", "ALLOC 2 10 b 8 1 x", "FREE 3 20 a"])
+  send(edit state, web_1, ["ALLOC 4 30 a 16 1 y", "ALLOC 5 40 b 32 1 y"])
   expect state.alive(web_1) == ["16@30", "32@40"]
-  state.send(web_1, ["FREE 6 50 b", "FREE 7 50 c"])
+  send(edit state, web_1, ["FREE 6 50 b", "FREE 7 50 c"])
   expect state.alive(web_1) == ["16@30"]
 }
 
 test "a gap makes what was alive uncertain, until it's released or its address is reused" {
   var state = State()
-  state.send(web_1, ["ALLOC 1 10 a 8 1 x", "ALLOC 2 20 b 8 1 x", "ALLOC 4 20 c 8 1 x"])
+  send(edit state, web_1, ["ALLOC 1 10 a 8 1 x", "ALLOC 2 20 b 8 1 x", "ALLOC 4 20 c 8 1 x"])
   expect state.alive(web_1) == ["8@10?", "8@20?", "8@20"]
-  state.send(web_1, ["FREE 5 30 a", "ALLOC 6 30 b 8 1 x"])
+  send(edit state, web_1, ["FREE 5 30 a", "ALLOC 6 30 b 8 1 x"])
   expect state.alive(web_1) == ["8@30", "8@20"]
 }
 
 test "an event that's sent again changes nothing" {
   var state = State()
-  state.send(web_1, ["ALLOC 1 10 a 8 1 x", "FREE 2 20 a", "ALLOC 3 30 a 8 1 x"])
-  state.send(web_1, ["ALLOC 1 10 a 8 1 x", "FREE 2 20 a"])
+  send(edit state, web_1, ["ALLOC 1 10 a 8 1 x", "FREE 2 20 a", "ALLOC 3 30 a 8 1 x"])
+  send(edit state, web_1, ["ALLOC 1 10 a 8 1 x", "FREE 2 20 a"])
   expect state.alive(web_1) == ["8@30"]
 }
 
 test "a restart ends that instance's objects, and nobody else's" {
   var state = State()
   others = [Hello { ..web_1, instance: "web-10" }, Hello { ..web_1, service: "mail" }]
-  state.send(web_1, ["ALLOC 1 10 a 8 1 x"])
-  for other in others { state.send(other, ["ALLOC 1 10 a 8 1 x"]) }
+  send(edit state, web_1, ["ALLOC 1 10 a 8 1 x"])
+  for other in others { send(edit state, other, ["ALLOC 1 10 a 8 1 x"]) }
 
-  state.send(Hello { ..web_1, run: "second" }, ["ALLOC 1 5 b 16 1 x"])
+  send(edit state, Hello { ..web_1, run: "second" }, ["ALLOC 1 5 b 16 1 x"])
   expect state.alive(web_1) == ["16@5"]
   for other in others { expect state.alive(other) == ["8@10"] }
 }
 
 test "a run has a quota of sites" {
   var state = State()
-  for i in 1..=10_000 { state.send(web_1, ["ALLOC {i} 0 a 8 1 site-{i}"]) }
-  state.send(web_1, ["ALLOC 10001 0 a 8 1 site-1"])
-  expect state.send(web_1, ["ALLOC 10002 0 a 8 1 extra"]) fails :full
+  for i in 1..=10_000 { send(edit state, web_1, ["ALLOC {i} 0 a 8 1 site-{i}"]) }
+  send(edit state, web_1, ["ALLOC 10001 0 a 8 1 site-1"])
+  expect send(edit state, web_1, ["ALLOC 10002 0 a 8 1 extra"]) fails :full
 }

@@ -1,10 +1,14 @@
 // Handles one connection. Nothing is confirmed until it's on disk.
+import cores
 import error
 import net
 import server/listener
 import ./feeds { Feed }
 import ./protocol
 import ./rejection { Rejection }
+import ./reports
+import ./state { database }
+import ./units { Period }
 
 const max_line_size = 2_048
 
@@ -15,8 +19,8 @@ pub const options: listener.Options = listener.Options {
   memory_per_connection: 256 << 10,
 }
 
-pub fn handle_connection(edit connection: listener.Connection) {
-  serve_requests(edit connection) catch e {
+pub fn handle_connection(edit connection: listener.Connection, min_period: Period) {
+  serve_requests(edit connection, min_period) catch e {
     match e {
       listener.EndReason(reason) => fail reason
       Rejection(reason) => connection.send(reason.line())
@@ -28,7 +32,7 @@ pub fn handle_connection(edit connection: listener.Connection) {
   }
 }
 
-fn serve_requests(edit connection: listener.Connection) {
+fn serve_requests(edit connection: listener.Connection, min_period: Period) {
   var feed: Feed? = none
   loop {
     // Events that arrived together are saved together, before the connection waits for more.
@@ -58,8 +62,19 @@ fn serve_requests(edit connection: listener.Connection) {
           connection.send(confirmation(opened))
         }
       }
+      :query(query) => send_report(edit connection, query, min_period)
     }
   }
+}
+
+fn send_report(edit connection: listener.Connection, query: protocol.Query, min_period: Period) {
+  connection.flush()
+
+  // A report reads all of a service's objects, so it lets other connections go on meanwhile.
+  snapshot = database.state()
+  lines = cores.compute(() => reports.answer(snapshot, query, min_period)) else fail Rejection.down
+  connection.send("OK {lines.size}\n")
+  for chunk in lines.chunks(100) { connection.send(chunk.join("\n") + "\n") }
 }
 
 fn save_pending(edit feed: Feed?) {

@@ -1,0 +1,69 @@
+import ./helpers { ask, hour, hourly_leaks, send, web_1, web_2 }
+
+test "leaks are ranked by their growth, ahead of any uncertain suspect" {
+  var state = State()
+  send(edit state, web_1, hourly_leaks([("drip", 1), ("gush", 100)]))
+  send(edit state, web_2, hourly_leaks([("drip", 500), ("maybe", 900)]) + ["TICK 22 {10 * hour}"])
+  expect ask(state, "SUSPECTS shop") == [
+    "verdict=leak growth_per_day=2400 instances=1/1 live=1000 uncertain=0 site=gush",
+    "verdict=leak growth_per_day=24 instances=1/2 live=5010 uncertain=5000 site=drip",
+    "verdict=uncertain growth_per_day=21600 instances=1/1 live=9000 uncertain=9000 site=maybe",
+  ]
+}
+
+test "a site's growth is that of its fastest instance, and ties go by name" {
+  var state = State()
+  send(edit state, web_1, hourly_leaks([("b", 1), ("a", 3)]))
+  send(edit state, web_2, hourly_leaks([("b", 3), ("a", 1)]))
+  expect ask(state, "SUSPECTS shop") == [
+    "verdict=leak growth_per_day=72 instances=2/2 live=40 uncertain=0 site=a",
+    "verdict=leak growth_per_day=72 instances=2/2 live=40 uncertain=0 site=b",
+  ]
+}
+
+test "the evidence covers each instance that has the site, whether or not it leaks there" {
+  var state = State()
+  send(edit state, web_1, hourly_leaks([("add to cart", 5)]))
+  send(edit state, web_2, ["ALLOC 1 0 a 8 2 add to cart", "TICK 3 9"])
+  expect ask(state, "EVIDENCE shop add to cart") == [
+    "instance=web-1 verdict=leak growth_per_day=120 samples=10 live=50 uncertain=0 startup=0"
+      + " since_ms=3600000 period_ms=3600000 left=5,5,5,5,5,5,5,5"
+      + " run=first uptime_ms=36000000 gaps=0 heard=1970-01-01T00:00:00.000Z",
+    "instance=web-2 verdict=startup growth_per_day=0 samples=1 live=16 uncertain=16 startup=16"
+      + " run=first uptime_ms=9 gaps=1 heard=1970-01-01T00:00:00.000Z",
+  ]
+}
+
+test "a cache that releases or overwrites its day-old entries is listed, but not as a suspect" {
+  is_released = each(true, false)
+  var state = State(), lines = List<Text>()
+  for hours in 1..=48 {
+    if is_released {
+      lines.push("FREE {lines.size + 1} {hours * hour} {hours % 24}")
+    }
+
+    lines.push("ALLOC {lines.size + 1} {hours * hour} {hours % 24} 10 1 cache")
+  }
+
+  send(edit state, web_1, lines)
+  expect ask(state, "SUSPECTS shop") == []
+  expect ask(state, "SITES shop")
+    == ["verdict=cycling growth_per_day=0 instances=1/1 live=240 uncertain=0 site=cache"]
+}
+
+test "releasing startup memory doesn't clear a leak at the same site" {
+  var state = State()
+  send(edit state, web_1, ["ALLOC 1 0 abc 1000000 1 pool"])
+  for i in 1..=10 {
+    send(edit state, web_1, ["ALLOC {i + 1} {i * hour} {i} 1 1 pool"])
+  }
+
+  send(edit state, web_1, ["FREE 12 {10 * hour} abc"])
+  expect ask(state, "SUSPECTS shop").size == 1
+}
+
+test "a misspelled service or site is refused" {
+  var state = State()
+  send(edit state, web_1, hourly_leaks([("cart", 5)]))
+  expect ask(state, each("SUSPECTS sho", "SITES sho", "EVIDENCE shop car")) fails :missing
+}
