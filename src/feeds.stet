@@ -4,13 +4,19 @@ import server/rules
 import ./events { Event }
 import ./runs { Hello, InstanceKey, Run }
 import ./state { database }
+import ./units { Period }
 
 const max_batch_size = 2_000
 
 pub type Feed { key: InstanceKey, pub readonly saved: Run, pending: List<Event> = [] }
 
-pub fn Feed.open(hello: Hello) -> Feed {
-  saved = database.change(rules.no_caller(), (state, tx) => state.greet(hello, tx.now))
+pub fn Feed.open(hello: Hello, min_period: Period) -> Feed {
+  saved = database.change(rules.no_caller(), (state, tx) => {
+    // A restart frees memory, so it has to get through when that's short.
+    if state.runs.has(hello.key()) { tx.allow_when_full() }
+    state.greet(hello, tx.now, min_period)
+  })
+
   Feed { key: hello.key(), saved }
 }
 

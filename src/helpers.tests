@@ -15,7 +15,7 @@ pub fn send(edit state: State, hello: Hello, lines: [Text]) {
     event
   })
 
-  (_, refusal) = state.record(hello.key(), state.greet(hello, now).id, batch, now)
+  (_, refusal) = state.record(hello.key(), state.greet(hello, now, hour).id, batch, now)
   if refusal is some(reason) { fail reason }
 }
 

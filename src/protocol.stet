@@ -9,6 +9,7 @@ pub type Query =
   | suspects(service: Name)
   | sites(service: Name)
   | evidence(service: Name, site: Site)
+  | postmortem(service: Name)
 
 pub type Request = hello(Hello) | event(Event) | query(Query)
 
@@ -33,6 +34,7 @@ pub fn parse(line: [u8]) -> Request {
     ["EVIDENCE", service, _, ..] => {
       :query(:evidence(parse_name(service), parse_site(after_words(text, 2))))
     }
+    ["POSTMORTEM", service] => :query(:postmortem(parse_name(service)))
     else => fail Rejection.unknown
   }
 }

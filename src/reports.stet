@@ -15,6 +15,7 @@ pub fn answer(state: State, query: Query, min_period: Period) -> List<Text> {
       suspects.map(summary => summary.line())
     }
     :evidence(service, site) => evidence(state, service, site, min_period)
+    :postmortem(service) => postmortem(state, service)
   }
 }
 
@@ -106,4 +107,18 @@ fn evidence_line(instance: Name, run: Run, finding: Finding) -> Text {
   }
 
   "{line} {run_fields(run)}"
+}
+
+// The suspects of the runs that have ended, latest run first.
+fn postmortem(state: State, service: Name) -> List<Text> {
+  var lines = List<Text>()
+  for row in state.postmortems.all().under(service).reversed() {
+    ended = row.value()
+    for suspect in ended.suspects {
+      lines.push("{evidence_line(ended.instance, ended.run, suspect.finding)} site={suspect.site}")
+    }
+  }
+
+  if lines.is_empty() and state.runs.count_under(service) == 0 { fail Rejection.missing }
+  lines
 }

@@ -1,4 +1,5 @@
 import ./helpers { ask, hour, hourly_leaks, send, web_1, web_2 }
+import ./runs { Hello }
 
 test "leaks are ranked by their growth, ahead of any uncertain suspect" {
   var state = State()
@@ -66,4 +67,17 @@ test "a misspelled service or site is refused" {
   var state = State()
   send(edit state, web_1, hourly_leaks([("cart", 5)]))
   expect ask(state, each("SUSPECTS sho", "SITES sho", "EVIDENCE shop car")) fails :missing
+}
+
+test "after a restart, the run's suspects are only in the postmortem" {
+  var state = State()
+  send(edit state, web_1, hourly_leaks([("drip", 1), ("gush", 5), ("nothing", 0)]))
+  evidence = ["gush", "drip"].map(site => "{ask(state, "EVIDENCE shop {site}")[0]} site={site}")
+  expect ask(state, "POSTMORTEM shop") == []
+
+  // The crash may well be followed by more, which mustn't wipe out the evidence.
+  for run in ["second", "third"] { send(edit state, Hello { ..web_1, run }, []) }
+  expect ask(state, "SITES shop") == []
+  expect ask(state, "POSTMORTEM shop") == evidence
+  expect ask(state, "POSTMORTEM sho") fails :missing
 }

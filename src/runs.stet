@@ -3,6 +3,8 @@ import ./events { Event }
 import ./rejection { Rejection }
 import ./units { Millis, Name, Sequence }
 
+const max_earlier_names = 16
+
 // The collector's own number for a run. No two runs ever share one.
 pub type RunId = Int
 
@@ -23,7 +25,14 @@ pub data Run {
   last_sequence: Int = 0,
   last_lost: Int = 0,  // The number of the latest event that was skipped, or 0 if none was.
   gaps: Int = 0,
+  earlier_names: List<Name> = [],  // Those of the instance's last few runs.
 } where 0 <= last_lost <= last_sequence
+
+// The names that the instance's next run has to refuse.
+pub fn Run.used_names(self) -> List<Name> {
+  names = @earlier_names + [@name]
+  names.last_items(max_earlier_names)
+}
 
 pub fn Run.next_sequence(self) -> Int { @last_sequence + 1 }
 

@@ -3,8 +3,10 @@ import server/saved_state
 import server/store
 import ./events { Event }
 import ./heaps { Heaps }
+import ./postmortems { Postmortem }
 import ./rejection { Rejection }
 import ./runs { Hello, InstanceKey, Run, RunId }
+import ./units { Name, Period }
 
 const max_instances = 10_000
 
@@ -12,6 +14,8 @@ pub type State {
   // The current run of each instance.
   pub readonly runs: store.Table<InstanceKey, Run> = store.Table(),
   pub readonly heaps: Heaps = Heaps(),
+  // By service, and by when the run ended.
+  pub readonly postmortems: store.Table<(Name, Moment, RunId), Postmortem> = store.Table(),
   last_run_id: RunId = 0,
 }
 
@@ -25,19 +29,48 @@ pub State is saved_state.Stored {
   fn rules(_before: State, _after: State, edit _tx: saved_state.Tx) {}
 }
 
-// Resumes the instance's run if `hello` names it, and otherwise begins a new one.
-pub fn State.greet(edit self, hello: Hello, now: Moment) -> Run {
-  run = match @runs.get(hello.key()) {
-    some(known) if known.name == hello.run => Run { ..known, startup: hello.startup, heard_at: now }
-    none if @runs.size() >= max_instances => fail Rejection.full
-    else => {
-      @last_run_id += 1
-      Run { id: @last_run_id, name: hello.run, startup: hello.startup, heard_at: now }
-    }
+// Resumes the instance's run if `hello` names it. Any other name ends that run, and begins a new
+// one.
+pub fn State.greet(edit self, hello: Hello, now: Moment, min_period: Period) -> Run {
+  known = @runs.get(hello.key()) else {
+    if @runs.size() >= max_instances { fail Rejection.full }
+    return @begin_run(hello, now, [])
+  }
+
+  if known.name == hello.run {
+    resumed = Run { ..known, startup: hello.startup, heard_at: now }
+    @runs.put(hello.key(), resumed)
+    return resumed
+  }
+
+  // A process that reconnects as it shuts down mustn't end the run that has replaced it.
+  if known.earlier_names.has(hello.run) { fail Rejection.ended }
+  @end_run(hello.key(), known, now, min_period)
+  @begin_run(hello, now, known.used_names())
+}
+
+fn State.begin_run(edit self, hello: Hello, now: Moment, take earlier_names: List<Name>) -> Run {
+  @last_run_id += 1
+  run = Run {
+    id: @last_run_id,
+    name: hello.run,
+    startup: hello.startup,
+    heard_at: now,
+    earlier_names,
   }
 
   @runs.put(hello.key(), run)
   run
+}
+
+fn State.end_run(edit self, key: InstanceKey, run: Run, now: Moment, min_period: Period) {
+  (service, instance) = key
+  suspects = postmortems.suspects_in(@heaps.histories(run), min_period)
+  if not suspects.is_empty() {
+    @postmortems.insert((service, now, run.id), Postmortem { instance, run, suspects })
+  }
+
+  @runs.remove(key)
 }
 
 // Records events from the run `id` of an instance, up to the first that's refused, and returns the

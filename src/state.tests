@@ -1,4 +1,4 @@
-import ./helpers { now, send, web_1 }
+import ./helpers { hour, now, send, web_1 }
 
 // Each live object of an instance as BYTES@BORN, in order of address, with a ? if it's uncertain.
 fn State.alive(self, hello: Hello) -> List<Text> {
@@ -10,16 +10,19 @@ fn State.alive(self, hello: Hello) -> List<Text> {
 
 test "a run is resumed by its name, and another name is a restart" {
   var state = State()
-  id = state.greet(web_1, now).id
-  expect state.greet(web_1, now).id == id
-  expect state.greet(Hello { ..web_1, run: "second" }, now).id != id
+  id = state.greet(web_1, now, hour).id
+  expect state.greet(web_1, now, hour).id == id
+  expect state.greet(Hello { ..web_1, run: "second" }, now, hour).id != id
 }
 
 test "at the quota a new instance is refused, and a known one can still restart" {
   var state = State()
-  for i in 0..max_instances { _ = state.greet(Hello { ..web_1, instance: "web-{i}" }, now) }
-  expect state.greet(Hello { ..web_1, instance: "extra" }, now) fails :full
-  expect state.greet(Hello { ..web_1, run: "second" }, now).name == "second"
+  for i in 0..max_instances {
+    _ = state.greet(Hello { ..web_1, instance: "web-{i}" }, now, hour)
+  }
+
+  expect state.greet(Hello { ..web_1, instance: "extra" }, now, hour) fails :full
+  expect state.greet(Hello { ..web_1, run: "second" }, now, hour).name == "second"
 }
 
 test "a reused address is a new object, whether or not its release was seen" {
@@ -62,4 +65,10 @@ test "a run has a quota of sites" {
   for i in 1..=10_000 { send(edit state, web_1, ["ALLOC {i} 0 a 8 1 site-{i}"]) }
   send(edit state, web_1, ["ALLOC 10001 0 a 8 1 site-1"])
   expect send(edit state, web_1, ["ALLOC 10002 0 a 8 1 extra"]) fails :full
+}
+
+test "a run that was replaced can't come back and end its successor" {
+  var state = State()
+  for run in ["first", "second", "third"] { _ = state.greet(Hello { ..web_1, run }, now, hour) }
+  expect state.greet(Hello { ..web_1, run: each("first", "second") }, now, hour) fails :ended
 }

@@ -49,7 +49,7 @@ fn serve_requests(edit connection: listener.Connection, min_period: Period) {
     if request is not :event(_) { save_pending(edit feed) }
     match take request {
       :hello(hello) => {
-        opened = Feed.open(hello)
+        opened = Feed.open(hello, min_period)
         connection.send(confirmation(opened))
         feed = opened
       }

@@ -1,0 +1,19 @@
+// Running out of memory ends a run, just when its evidence is wanted. So its suspects are kept.
+import ./findings { Finding, History }
+import ./runs { Run }
+import ./units { Name, Period, Site }
+
+pub data Suspect { site: Site, finding: Finding }
+pub data Postmortem { instance: Name, run: Run, suspects: List<Suspect> }
+
+// Returns the suspects among a run's sites, worst first.
+pub fn suspects_in(histories: Map<Site, History>, min_period: Period) -> List<Suspect> {
+  var suspects = List<Suspect>()
+  for site, history in histories {
+    finding = findings.examine(history, min_period)
+    if finding.verdict.is_suspect { suspects.push(Suspect { site, finding }) }
+  }
+
+  suspects.sort_by(each => (Int(each.finding.verdict), -each.finding.growth_per_day()))
+  suspects
+}
