@@ -11,6 +11,8 @@ import ./units { Bytes, Millis, Sequence, Site }
 const max_objects_per_run = 500_000
 const max_sites_per_run = 10_000
 
+const rows_per_removal = 5_000
+
 // A run's sites are numbered, so that an object needn't hold a long text.
 pub type SiteId = Int
 
@@ -19,9 +21,9 @@ pub data Object { site: SiteId, bytes: Bytes, born: Millis, sequence: Sequence }
 
 pub type Heaps {
   pub readonly objects: store.Table<(RunId, u64), Object> = store.Table(),
-  sites: store.Table<(RunId, Site), SiteId> = store.Table(),
+  pub readonly sites: store.Table<(RunId, Site), SiteId> = store.Table(),
   // The bytes that each site has released, by their rounded age.
-  released: store.Table<(RunId, SiteId, Millis), i128> = store.Table(),
+  pub readonly released: store.Table<(RunId, SiteId, Millis), i128> = store.Table(),
 }
 
 pub Heaps is store.Tables
@@ -98,4 +100,14 @@ pub fn Heaps.histories(self, run: Run) -> Map<Site, History> {
   }
 
   by_name
+}
+
+// Removes a batch of an ended run's rows, and returns whether it may have more.
+pub fn Heaps.remove_some(edit self, run: RunId) -> Bool {
+  counts = [
+    @objects.remove_range(:under(run), rows_per_removal).size,
+    @released.remove_range(:under(run), rows_per_removal).size,
+    @sites.remove_range(:under(run), rows_per_removal).size,
+  ]
+  counts.has(rows_per_removal)
 }

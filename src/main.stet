@@ -1,4 +1,4 @@
-// leakfinder --listen HOST:PORT [--period 1h]
+// leakfinder --listen HOST:PORT [--period 1h] [--forget-after 24h]
 //
 // Collects sampled allocations and releases, and reports the code that leaks. README.md describes
 // the protocol.
@@ -9,15 +9,18 @@ import tasks
 import server/listener
 import server/saved_state
 import ./state { database }
+import ./sweeper
 import ./talk
 import ./units { Period }
 
 data Options is cli.Cli {
-  listen: net.Address,    // where instances and developers connect
-  period: Duration = 1h,  // the shortest period that survivors are sorted into
+  listen: net.Address,           // where instances and developers connect
+  period: Duration = 1h,         // the shortest period that survivors are sorted into
+  forget_after: Duration = 24h,  // how long an instance may be silent before its run is ended
 }
 
-fn run_listener(address: net.Address, min_period: Period) {
+fn run_listener(options: Options, min_period: Period) {
+  address = options.listen
   has_listened = listener.serve(
     address.host,
     address.port,
@@ -25,6 +28,7 @@ fn run_listener(address: net.Address, min_period: Period) {
     port => Console.line("listening on {address.line_with_port(port)}"),
     connection => talk.handle_connection(edit connection, min_period),
     talk.send_goodbye,
+    background: () => sweeper.sweep_until_canceled(options.forget_after, min_period),
   )
   if not has_listened { tasks.quit(1) }
 }
@@ -34,7 +38,11 @@ fn main() {
   options = cli.read<Options>("leakfinder")
   min_period = Period.of(options.period.ms())
     else fail cli.invalid("leakfinder", "--period must be from a minute to a century")
+  if options.forget_after < 1m {
+    fail cli.invalid("leakfinder", "--forget-after must be a minute or more")
+  }
+
   with saved_state.Store = database.open() {
-    database.upkeep().run(() => run_listener(options.listen, min_period))
+    database.upkeep().run(() => run_listener(options, min_period))
   }
 }

@@ -1,5 +1,7 @@
 // These tests run the real main on a simulated network, disk and clock.
-import server/scenarios { checkpoint, power_loss, send_sigterm, start, write_bytes }
+import server/scenarios {
+  checkpoint, move_clock, power_loss, send_sigterm, start, wait, write_bytes,
+}
 import ./helpers { hourly_leaks }
 
 with scenarios
@@ -84,5 +86,33 @@ test "the events before a refused line are kept, and those after it aren't" {
     reply = send("first", "HELLO shop web-1 first 0\nFREE 1 5 a\n{refused}\nTICK 3 7")
     expect reply.starts_with("OK next=1\nERR ")
     expect send("again", "HELLO shop web-1 first 0") == "OK next=2"
+  })
+}
+
+test "a run ends after a day of silence, and leaves a postmortem" {
+  with_server(() => {
+    for instance in ["quiet", "busy"] { _ = send(instance, leaking_run(instance)) }
+    wait(20h, jumps: 20)
+    expect send("busy again", "HELLO shop busy first 0") == "OK next=12"
+    wait(8h, jumps: 8)
+
+    expect send("dev", "SUSPECTS shop") == "OK 1\n{cart_leak}"
+    expect send("dev", "POSTMORTEM shop").starts_with("OK 1\ninstance=quiet verdict=leak")
+    expect send("quiet again", "HELLO shop quiet first 0") == "OK next=1"
+
+    move_clock(24h * 91)
+    wait(2m)
+    expect send("dev", "POSTMORTEM shop") == "OK 0"
+  })
+}
+
+test "the collector's own downtime isn't an instance's silence" {
+  with_server(() => {
+    _ = send("web-1", leaking_run("web-1"))
+    send_sigterm()
+    move_clock(72h)
+    start([])
+    wait(3m)
+    expect send("dev", "SUSPECTS shop") == "OK 1\n{cart_leak}"
   })
 }

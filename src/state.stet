@@ -10,12 +10,16 @@ import ./units { Name, Period }
 
 const max_instances = 10_000
 
+// A service, when its run ended, and which run that was.
+pub type PostmortemKey = (Name, Moment, RunId)
+
 pub type State {
   // The current run of each instance.
   pub readonly runs: store.Table<InstanceKey, Run> = store.Table(),
   pub readonly heaps: Heaps = Heaps(),
-  // By service, and by when the run ended.
-  pub readonly postmortems: store.Table<(Name, Moment, RunId), Postmortem> = store.Table(),
+  pub readonly postmortems: store.Table<PostmortemKey, Postmortem> = store.Table(),
+  // When each run ended whose rows are still in `heaps`. They're too many to remove in one change.
+  unswept: store.Table<RunId, Moment> = store.Table(),
   last_run_id: RunId = 0,
 }
 
@@ -28,6 +32,8 @@ pub fn State.new() -> State { State {} }
 pub State is saved_state.Stored {
   fn rules(_before: State, _after: State, edit _tx: saved_state.Tx) {}
 }
+
+// ## Runs
 
 // Resumes the instance's run if `hello` names it. Any other name ends that run, and begins a new
 // one.
@@ -71,7 +77,23 @@ fn State.end_run(edit self, key: InstanceKey, run: Run, now: Moment, min_period:
   }
 
   @runs.remove(key)
+  @unswept.insert(run.id, now)
 }
+
+// Ends an instance's run, unless it has been heard from since `heard_at`.
+pub fn State.end_if_silent(
+  edit self,
+  key: InstanceKey,
+  heard_at: Moment,
+  now: Moment,
+  min_period: Period,
+) {
+  if @runs.get(key) is some(run) and run.heard_at == heard_at {
+    @end_run(key, run, now, min_period)
+  }
+}
+
+// ## Events
 
 // Records events from the run `id` of an instance, up to the first that's refused, and returns the
 // reason for that. Those before it stay, so the instance can tell which one it was.
@@ -103,3 +125,14 @@ fn after_event(edit alive: Heaps, run: Run, event: Event) -> Run {
   if next.accept(event) { alive.apply(next, event) }
   next
 }
+
+// ## Sweeping
+
+pub fn State.has_ended_objects(self) -> Bool { @unswept.size() > 0 }
+
+pub fn State.remove_some_ended_objects(edit self) {
+  [id] = @unswept.all().limit(1).keys() else return
+  if not @heaps.remove_some(id) { @unswept.remove(id) }
+}
+
+pub fn State.remove_postmortem(edit self, key: PostmortemKey) { @postmortems.remove(key) }

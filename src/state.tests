@@ -72,3 +72,22 @@ test "a run that was replaced can't come back and end its successor" {
   for run in ["first", "second", "third"] { _ = state.greet(Hello { ..web_1, run }, now, hour) }
   expect state.greet(Hello { ..web_1, run: each("first", "second") }, now, hour) fails :ended
 }
+
+test "sweeping removes all of an ended run's rows, and no others" {
+  var state = State()
+  send(edit state, web_1, List.filled_by(12_000, i => "ALLOC {i + 1} 1 {i} 8 1 site-{i % 7}"))
+  send(edit state, web_1, ["FREE 12001 {hour} 0"])
+  send(edit state, Hello { ..web_1, run: "second" }, ["ALLOC 1 5 a 16 1 x"])
+  while state.has_ended_objects() { state.remove_some_ended_objects() }
+
+  expect state.alive(web_1) == ["16@5"]
+  expect state.heaps.objects.size() == 1 and state.heaps.sites.size() == 1
+  expect state.heaps.released.size() == 0
+}
+
+test "a run that speaks just before it would be ended for silence is spared" {
+  var state = State()
+  _ = state.greet(web_1, now + 1s, hour)
+  state.end_if_silent(web_1.key(), now, now + 1s, hour)
+  expect state.runs.has(web_1.key())
+}

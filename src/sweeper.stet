@@ -1,0 +1,67 @@
+// Background work that keeps the store from growing forever.
+import tasks
+import server/rules
+import ./runs { RunId }
+import ./state { database, State }
+import ./units { Period }
+
+const sweep_interval = 1m
+const keep_postmortems_for = 24h * 90
+
+// A run's `heard_at`, and when the sweeper first saw that value. Silence is timed from then, so
+// that neither the collector's own downtime nor a jump of its clock can end a run.
+data Silence { heard_at: Moment, since: MonotonicTime }
+
+pub fn sweep_until_canceled(forget_after: Duration, min_period: Period) {
+  var silences = Map<RunId, Silence>()
+  while tasks.sleep(sweep_interval) is :woke {
+    silences = current_silences(silences)
+    {
+      end_silent_runs(silences, forget_after, min_period)
+      remove_ended_objects()
+      remove_old_postmortems()
+    } catch e {
+      Log.line("can't finish a sweep: {e}")
+    }
+  }
+}
+
+fn current_silences(earlier: Map<RunId, Silence>) -> Map<RunId, Silence> {
+  now = Clock.monotonic()
+  Map.of(database.state().runs.all().values(), run => match earlier.get(run.id) {
+    some(silence) if silence.heard_at == run.heard_at => (run.id, silence)
+    else => (run.id, Silence { heard_at: run.heard_at, since: now })
+  })
+}
+
+// An instance that's retired, or replaced under another name, never reports a restart.
+fn end_silent_runs(silences: Map<RunId, Silence>, forget_after: Duration, min_period: Period) {
+  for (key, run) in database.state().runs.all().to_list() {
+    silence = silences.get(run.id) else continue
+    if Clock.monotonic() - silence.since >= forget_after {
+      free_space((state, now) => state.end_if_silent(key, silence.heard_at, now, min_period))
+    }
+  }
+}
+
+fn remove_ended_objects() {
+  while database.state().has_ended_objects() {
+    free_space((state, _) => state.remove_some_ended_objects())
+  }
+}
+
+fn remove_old_postmortems() {
+  for key in database.state().postmortems.all().keys() {
+    (_, ended_at, _) = key
+    if Clock.now() - ended_at > keep_postmortems_for {
+      free_space((state, _) => state.remove_postmortem(key))
+    }
+  }
+}
+
+fn free_space(make_edit: pure fn(edit State, Moment)) {
+  database.change(rules.no_caller(), (state, tx) => {
+    tx.allow_when_full()
+    make_edit(edit state, tx.now)
+  })
+}
