@@ -1,6 +1,6 @@
 // The sampled objects that are alive in each run.
 import server/store
-import ./events { Event }
+import ./events { Action, Event }
 import ./findings { History, Released }
 import ./rejection { Rejection }
 import ./runs { Run, RunId }
@@ -30,37 +30,46 @@ pub Heaps is store.Tables
 
 pub fn Heaps.new() -> Heaps { Heaps {} }
 
-// Applies an event that `run` has just accepted. If it fails, nothing has changed.
-pub fn Heaps.apply(edit self, run: Run, event: Event) {
+// Applies an event to a run and its objects, unless the run is already past it.
+pub fn Heaps.record(edit self, edit run: Run, event: Event) {
+  if event.sequence < run.next_sequence() { return }
+  if not @has_room_for(run.id, event.action) { fail Rejection.full }
+
+  run.advance(event)
   match event.action {
     :allocate(address, bytes, site_name) => {
-      key = (run.id, address)
-      if @objects.count_under(run.id) >= max_objects_per_run and not @objects.has(key) {
-        fail Rejection.full
-      }
-
       site = @site_id(run.id, site_name)
-
-      // The address's last object ends here. If it's uncertain, nobody knows how long it lived.
-      if @objects.get(key) is some(previous) and not run.is_uncertain(previous.sequence) {
-        @note_release(run, previous)
-      }
-
-      @objects.put(key, Object { site, bytes, born: event.uptime, sequence: event.sequence })
+      @allocate(run, address, Object { site, bytes, born: event.uptime, sequence: event.sequence })
     }
-    :release(address) => {
-      object = @objects.get((run.id, address)) else return  // It wasn't sampled, or that was lost.
-      @note_release(run, object)
-      @objects.remove((run.id, address))
-    }
+    :release(address) => @release(run, address)
     :tick => {}
   }
+}
+
+fn Heaps.has_room_for(self, run: RunId, action: Action) -> Bool {
+  :allocate(address, _, site) = action else return true
+  (@objects.has((run, address)) or @objects.count_under(run) < max_objects_per_run)
+    and (@sites.has((run, site)) or @sites.count_under(run) < max_sites_per_run)
+}
+
+fn Heaps.allocate(edit self, run: Run, address: u64, object: Object) {
+  // The address's last object ends here. If it's uncertain, nobody knows how long it lived.
+  if @objects.get((run.id, address)) is some(previous) and not run.is_uncertain(previous.sequence) {
+    @note_release(run, previous)
+  }
+
+  @objects.put((run.id, address), object)
+}
+
+fn Heaps.release(edit self, run: Run, address: u64) {
+  object = @objects.get((run.id, address)) else return  // It wasn't sampled, or that was lost.
+  @note_release(run, object)
+  @objects.remove((run.id, address))
 }
 
 fn Heaps.site_id(edit self, run: RunId, site: Site) -> SiteId {
   if @sites.get((run, site)) is some(known) { return known }
   id = @sites.count_under(run)
-  if id >= max_sites_per_run { fail Rejection.full }
   @sites.insert((run, site), id)
   id
 }

@@ -36,10 +36,10 @@ pub fn Run.used_names(self) -> List<Name> {
 
 pub fn Run.next_sequence(self) -> Int { @last_sequence + 1 }
 
-// Moves the run on to an event, and notes any gap before it. Returns false, and changes nothing, if
-// the run is already past it.
-pub fn Run.accept(edit self, event: Event) -> Bool {
-  if event.sequence <= @last_sequence { return false }
+// Moves the run on to a later event, and notes any gap before it.
+pub fn Run.advance(edit self, event: Event) {
+  require event.sequence > @last_sequence
+
   if event.uptime < @uptime { fail Rejection.backward }
 
   follows_gap = event.sequence > @next_sequence()
@@ -49,8 +49,6 @@ pub fn Run.accept(edit self, event: Event) -> Bool {
     @last_lost = event.sequence - 1
     @gaps += 1
   }
-
-  true
 }
 
 // Whether a lost event could have released the object that event `allocation` made.

@@ -109,7 +109,7 @@ pub fn State.record(
 
   var rejection: Rejection? = none
   for event in batch {
-    run = after_event(edit @heaps, run, event) catch reason {
+    @heaps.record(edit run, event) catch reason {
       rejection = reason
       break
     }
@@ -118,12 +118,6 @@ pub fn State.record(
   run.heard_at = now
   @runs.put(key, run)
   (run, rejection)
-}
-
-fn after_event(edit alive: Heaps, run: Run, event: Event) -> Run {
-  var next = run
-  if next.accept(event) { alive.apply(next, event) }
-  next
 }
 
 // ## Sweeping
