@@ -4,8 +4,10 @@
 // the protocol.
 import cli
 import net
+import settings
 import system
 import tasks
+import server/config
 import server/listener
 import server/saved_state
 import ./state { database }
@@ -19,18 +21,24 @@ data Options is cli.Cli {
   forget_after: Duration = 24h,  // how long an instance may be silent before its run is ended
 }
 
-fn run_listener(options: Options, min_period: Period) {
+fn run_listener(options: Options, tokens: config.Tokens?, min_period: Period) {
   address = options.listen
   has_listened = listener.serve(
     address.host,
     address.port,
     talk.options,
     port => Console.line("listening on {address.line_with_port(port)}"),
-    connection => talk.handle_connection(edit connection, min_period),
+    connection => talk.handle_connection(edit connection, tokens, min_period),
     talk.send_goodbye,
     background: () => sweeper.sweep_until_canceled(options.forget_after, min_period),
   )
   if not has_listened { tasks.quit(1) }
+}
+
+fn read_tokens() -> config.Tokens? {
+  if settings.has("TOKENS") { return config.tokens_from_env("TOKENS") }
+  Log.line("TOKENS isn't set, so anyone who can connect may send events and read reports")
+  none
 }
 
 fn main() {
@@ -42,7 +50,8 @@ fn main() {
     fail cli.invalid("leakfinder", "--forget-after must be a minute or more")
   }
 
+  tokens = read_tokens()
   with saved_state.Store = database.open() {
-    database.upkeep().run(() => run_listener(options, min_period))
+    database.upkeep().run(() => run_listener(options, tokens, min_period))
   }
 }

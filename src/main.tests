@@ -116,3 +116,14 @@ test "the collector's own downtime isn't an instance's silence" {
     expect send("dev", "SUSPECTS shop") == "OK 1\n{cart_leak}"
   })
 }
+
+test "with TOKENS set, nothing works without one" {
+  token = "0123456789abcdef0123456789abcdef"
+  scenarios.run(main, settings: ["--listen", "127.0.0.1:8090", "TOKENS=fleet:{token}"], () => {
+    for line in ["INSTANCES", "HELLO shop web-1 first 0", "AUTH wrong\nINSTANCES"] {
+      expect send(line, line) == "ERR denied begin with AUTH and a valid token"
+    }
+
+    expect send("dev", "AUTH {token}\nINSTANCES") == "OK\nOK 0"
+  })
+}

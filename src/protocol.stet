@@ -39,6 +39,9 @@ pub fn parse(line: [u8]) -> Request {
   }
 }
 
+// Parses the AUTH line that begins a connection to a collector that has tokens.
+pub fn parse_token(line: [u8]) -> Text? { (try line.utf8()).strip_prefix("AUTH ") }
+
 fn event(sequence: Str, uptime: Str, take action: Action) -> Request {
   :event(Event {
     sequence: Sequence.of(parse_number(sequence)) else fail Rejection.invalid,

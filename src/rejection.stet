@@ -2,6 +2,7 @@
 pub table Rejection | explanation: Str {
   unknown           | "that isn't a command, or it has the wrong number of fields"
   invalid           | "a field is malformed or out of range"
+  denied            | "begin with AUTH and a valid token"
   no_hello          | "send HELLO before any event"
   backward          | "an event's uptime is less than the one before"
   ended             | "this run has ended"

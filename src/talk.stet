@@ -2,6 +2,8 @@
 import cores
 import error
 import net
+import server/auth_throttle
+import server/config
 import server/listener
 import ./feeds { Feed }
 import ./protocol
@@ -19,8 +21,15 @@ pub const options: listener.Options = listener.Options {
   memory_per_connection: 256 << 10,
 }
 
-pub fn handle_connection(edit connection: listener.Connection, min_period: Period) {
-  serve_requests(edit connection, min_period) catch e {
+pub fn handle_connection(
+  edit connection: listener.Connection,
+  tokens: config.Tokens?,
+  min_period: Period,
+) {
+  {
+    if tokens is some(accepted) { authenticate(edit connection, accepted) }
+    serve_requests(edit connection, min_period)
+  } catch e {
     match e {
       listener.EndReason(reason) => fail reason
       Rejection(reason) => connection.send(reason.line())
@@ -29,6 +38,16 @@ pub fn handle_connection(edit connection: listener.Connection, min_period: Perio
         connection.send(Rejection.down.line())
       }
     }
+  }
+}
+
+fn authenticate(edit connection: listener.Connection, tokens: config.Tokens) {
+  connection.mark_idle()
+  token = protocol.parse_token(connection.read_line(max_line_size)) else fail Rejection.denied
+  match auth_throttle.verify_token_text(connection.socket, token, tokens) {
+    :valid(_) => connection.send("OK\n")
+    :invalid => fail Rejection.denied
+    :try_later => fail Rejection.down
   }
 }
 
