@@ -1,4 +1,5 @@
 // These tests run the real main on a simulated network, disk and clock.
+import tasks
 import server/scenarios {
   checkpoint, move_clock, power_loss, send_sigterm, start, wait, write_bytes,
 }
@@ -125,5 +126,51 @@ test "with TOKENS set, nothing works without one" {
     }
 
     expect send("dev", "AUTH {token}\nINSTANCES") == "OK\nOK 0"
+  })
+}
+
+test "a run that's sent on several connections at once counts once" {
+  with_server(() => {
+    simulate(only: [], () => {
+      replies = tasks.map_index(3, i => send("copy-{i}", leaking_run("web-1")))
+      expect replies.all(reply => reply.ends_with("OK next=12"))
+    })
+
+    expect send("dev", "SUSPECTS shop") == "OK 1\n{cart_leak}"
+  })
+}
+
+test "events that race with a restart never reach the new run" {
+  with_server(() => {
+    _ = send("old", "HELLO shop web-1 first 0")
+    _ = simulate(
+      only: [],
+      () => tasks.all(
+        () => send("old", "ALLOC 1 5 a 8 1 cart.c:9\nTICK 2 6"),
+        () => send("new", "HELLO shop web-1 second 0"),
+      ),
+    )
+    expect send("new", "HELLO shop web-1 second 0\nSITES shop") == "OK next=1\nOK 0"
+  })
+}
+
+test "whatever fails, confirmed events are kept, and a resend leaves no gap and no double" {
+  with_server(() => {
+    reply = simulate(() => send("first try", leaking_run("web-1")))
+    if reply.ends_with("OK next=12") {
+      expect send("early", "SUSPECTS shop") == "OK 1\n{cart_leak}"
+    }
+
+    expect send("second try", leaking_run("web-1")).ends_with("OK next=12")
+    expect send("dev", "SUSPECTS shop") == "OK 1\n{cart_leak}"
+  })
+}
+
+test "whatever fails during a restart, the run leaves exactly one postmortem" {
+  with_server(() => {
+    _ = send("old", leaking_run("web-1"))
+    _ = simulate(() => send("first try", "HELLO shop web-1 second 0"))
+    expect send("second try", "HELLO shop web-1 second 0\nSITES shop") == "OK next=1\nOK 0"
+    expect send("dev", "POSTMORTEM shop").starts_with("OK 1\ninstance=web-1 verdict=leak")
   })
 }

@@ -1,4 +1,4 @@
-import ./helpers { hour, now, send, web_1 }
+import ./helpers { hour, now, send, web_1, web_2 }
 
 // Each live object of an instance as BYTES@BORN, in order of address, with a ? if it's uncertain.
 fn State.alive(self, hello: Hello) -> List<Text> {
@@ -90,4 +90,71 @@ test "a run that speaks just before it would be ended for silence is spared" {
   _ = state.greet(web_1, now + 1s, hour)
   state.end_if_silent(web_1.key(), now, now + 1s, hour)
   expect state.runs.has(web_1.key())
+}
+
+type Slot = Int where 0 <= it <= 2
+type Step = allocate(Slot, u8) | release(Slot) | lose_event | resend_all | restart | sweep
+
+data ModelObject { bytes: Int, born: Int, is_uncertain: Bool = false }
+
+// One instance, in the words of SPEC.md. Its clock goes up by one with each event.
+type Model {
+  restarts: Int = 0,
+  clock: Int = 0,
+  sent: List<Text> = [],
+  slots: List<ModelObject?> = [none, none, none],
+}
+
+// Returns the lines that the instance sends in this step.
+fn Model.take_step(edit self, step: Step) -> List<Text> {
+  match step {
+    :allocate(slot, bytes) => {
+      @slots[slot] = ModelObject { bytes, born: @clock + 1 }
+      [@emit("ALLOC", "{slot} {bytes} 1 x")]
+    }
+    :release(slot) => {
+      @slots[slot] = none
+      [@emit("FREE", "{slot}")]
+    }
+    :lose_event => {
+      @clock += 1
+      for edit slot in @slots {
+        if edit slot is some(object) { object.is_uncertain = true }
+      }
+
+      [@emit("TICK", "")]
+    }
+    :resend_all => @sent
+    :restart => {
+      self = Model { restarts: @restarts + 1 }
+      []
+    }
+    :sweep => []
+  }
+}
+
+fn Model.emit(edit self, command: Str, fields: Str) -> Text {
+  @clock += 1
+  line = "{command} {@clock} {@clock} {fields}"
+  @sent.push(line)
+  line
+}
+
+fn Model.alive(self) -> List<Text> {
+  @slots.filter_map(slot => {
+    object = try slot
+    "{object.bytes}@{object.born}{if object.is_uncertain { "?" } else { "" }}"
+  })
+}
+
+test "two instances' live objects agree with a plain model" (steps: List<(Bool, Step)>) {
+  hellos = [web_1, web_2]
+  var state = State(), models = [Model {}, Model {}]
+  for (is_first, step) in steps {
+    actor = if is_first { 0 } else { 1 }
+    lines = models[actor].take_step(step)
+    send(edit state, Hello { ..hellos[actor], run: "run-{models[actor].restarts}" }, lines)
+    if step is :sweep { state.remove_some_ended_objects() }
+    for i in 0..2 { expect state.alive(hellos[i]) == models[i].alive() }
+  }
 }
