@@ -38,9 +38,20 @@ test "a leak in a nightly job is found" {
   expect finding_at(10 * day, steady(hour, 10 * day, day)).verdict == :leak
 }
 
+test "a leak that pauses on weekends isn't mistaken for a warming cache" {
+  uptime = each(7..=21) * day
+  weekdays = steady(hour, uptime).filter(each => each.born / day % 7 < 5)
+  expect finding_at(uptime, weekdays).verdict == :leak
+}
+
 test "a leak is found beside a large burst from the same site, even if it began much later" {
   burst = steady(hour, 2 * hour, 1_000)
   expect finding_at(20 * day, burst + steady(each(hour, 19 * day), 20 * day)).verdict == :leak
+}
+
+test "a trickle before a leak began doesn't water down its growth" {
+  survivors = steady(hour, 10 * day, day) + steady(10 * day, 14 * day)
+  expect 143_000 < finding_at(14 * day, survivors).growth_per_day() < 145_000
 }
 
 test "one old object that was released doesn't clear a leak, and nor do many young ones" {

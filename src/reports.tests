@@ -1,3 +1,4 @@
+import random
 import ./helpers { ask, hour, hourly_leaks, send, web_1, web_2 }
 import ./runs { Hello }
 
@@ -80,4 +81,65 @@ test "after a restart, the run's suspects are only in the postmortem" {
   expect ask(state, "SITES shop") == []
   expect ask(state, "POSTMORTEM shop") == evidence
   expect ask(state, "POSTMORTEM sho") fails :missing
+}
+
+// ## A simulated service
+
+const day = 24 * hour
+const two_weeks = 14 * day
+
+type Code =
+  | steady_leak
+  | late_leak
+  | leaky_sessions
+  | sessions
+  | lazy_cache
+  | expiring_cache
+  | evicting_cache
+
+// The chance that a sample is allocated in the minute at `uptime`.
+fn Code.chance(self, uptime: Int) -> F64 {
+  match self {
+    :late_leak if uptime < 10 * day => 0.0005
+    :lazy_cache => (-F64(uptime) / F64(2 * day)).exp()
+    else => 0.25
+  }
+}
+
+fn Code.lifetime(self, edit rng: random.Rng) -> Int {
+  match self {
+    :steady_leak | :late_leak | :lazy_cache => two_weeks
+    :leaky_sessions => if rng.below(10) == 0 { two_weeks } else { rng.below(4 * hour) }
+    :sessions => rng.below(4 * hour)
+    :expiring_cache => 3 * day
+    :evicting_cache => (-F64(day) * (1.0 - rng.float()).ln()).to_int() else panic("it's finite")
+  }
+}
+
+fn simulated_events(edit rng: random.Rng) -> List<Text> {
+  var timeline = List<(Int, Text, Text)>()
+  for born in 0..two_weeks by 60_000 {
+    for code in Code.all {
+      if rng.float() >= code.chance(born) { continue }
+      (address, end) = (timeline.size, born + code.lifetime(edit rng))
+      timeline.push((born, "ALLOC", "{address} 100 10 {code.name}"))
+      if end < two_weeks { timeline.push((end, "FREE", "{address}")) }
+    }
+  }
+
+  timeline.sort_by(event => event.0)
+  List.filled_by(timeline.size, i => "{timeline[i].1} {i + 1} {timeline[i].0} {timeline[i].2}")
+}
+
+test "after two weeks of random samples, the suspects are just the leaks" {
+  var state = State(), rng = random.new(each(1, 2, 3))
+  send(edit state, web_1, simulated_events(edit rng))
+  suspects = ranked_sites(state, "shop", hour).filter(summary => summary.verdict.is_suspect)
+  expect suspects.map(summary => summary.site).sorted()
+    == ["late_leak", "leaky_sessions", "steady_leak"]
+
+  for summary in suspects {
+    true_growth = if summary.site == "leaky_sessions" { 36_000 } else { 360_000 }
+    expect true_growth * 4 / 5 < summary.growth_per_day < true_growth * 6 / 5
+  }
 }

@@ -19,10 +19,10 @@ pub data Trend { start: Millis, period: Period, left: [Int; period_count] }
 pub fn find(survivors: [Survivor], now: Millis, min_period: Period) -> Trend? {
   whole = try measure(survivors, 0, now, min_period)
 
-  // Old objects mustn't hide a leak that began later, so look again after each silence.
+  // Old objects mustn't hide a leak that began later, so look again after each lull.
   var trend = whole
-  while not trend.is_recurring() {
-    trend = measure(survivors, trend.end_of_first_silence(), now, min_period) else return whole
+  while not trend.is_sustained() {
+    trend = measure(survivors, trend.end_of_first_lull(), now, min_period) else return whole
   }
 
   trend
@@ -46,9 +46,16 @@ fn bytes_born(survivors: [Survivor], from: Int, length: Int) -> Int {
 
 pub fn Trend.is_recurring(self) -> Bool { @left.count(bytes => bytes > 0) >= min_occupied_periods }
 
-fn Trend.end_of_first_silence(self) -> Int {
-  empty = @left.find(0) else panic("a trend that doesn't recur has an empty period")
-  @start + (empty + 1) * @period
+// A trickle counts as a lull, or it would water down the growth of a leak that began later.
+fn Trend.is_lull(self, bytes: Int) -> Bool { bytes <= usual_pace(@newer_half()) / 10 }
+
+fn Trend.is_sustained(self) -> Bool {
+  @left.count(bytes => not @is_lull(bytes)) >= min_occupied_periods
+}
+
+fn Trend.end_of_first_lull(self) -> Int {
+  lull = @left.find_where(bytes => @is_lull(bytes)) else panic("the trend is sustained")
+  @start + (lull + 1) * @period
 }
 
 fn Trend.older_half(self) -> [Int] { @left[..period_count / 2] }
@@ -61,12 +68,12 @@ fn Trend.newer_half(self) -> [Int] { @left[period_count / 2..] }
 pub fn Trend.is_tapering(self) -> Bool {
   (older, newer) = (@older_half(), @newer_half())
   is_consistent = newer.all(late => older.all(early => late < early))
-  (before, after) = (middle_total(older), middle_total(newer))
+  (before, after) = (usual_pace(older), usual_pace(newer))
   2 * after <= before or (is_consistent and 4 * after <= 3 * before)
 }
 
-// Leaves out the largest and the smallest, so that one burst or one lull doesn't decide.
-fn middle_total(periods: [Int]) -> Int { periods.sorted()[1..periods.size - 1].sum() }
+// The second largest, so that neither one burst nor a quiet weekend decides.
+fn usual_pace(periods: [Int]) -> Int { periods.sorted()[periods.size - 2] }
 
 // Every survivor from the older half has lived at least this long.
 pub fn Trend.old_age(self) -> Int { (period_count / 2 + 1) * @period }
