@@ -40,6 +40,26 @@ pub fn Finding.growth_per_day(self) -> i128 {
 }
 
 pub fn examine(history: History, min_period: Period) -> Finding {
+  // **Startup.** Memory that was allocated only at startup is never a suspect.
+  claim if history.survivors.all(each => each.born <= history.startup) {
+    not result.verdict.is_suspect
+  }
+
+  // **Bursts.** Nor is memory that was all allocated within four of the shortest periods.
+  claim if result.verdict.is_suspect { trends.spans_over(history.survivors, 4 * min_period) }
+
+  // **Gaps.** A leak's evidence has only certain objects from after startup, in six periods or
+  // more.
+  claim if result.verdict is :leak {
+    result.trend is some(trend)
+      and trend.is_measured_from(
+        history.survivors
+          .filter(each => each.born > history.startup)
+          .filter(each => not each.is_uncertain)
+      )
+      and trend.left.count(bytes => bytes > 0) >= 6
+  }
+
   survivors = history.survivors
   (verdict, trend) = judge(history, min_period)
   Finding {
@@ -55,6 +75,8 @@ pub fn examine(history: History, min_period: Period) -> Finding {
 // Uncertain objects can make a leak out of lost releases, and leaving them out can make one out of
 // a cache's last few entries. So the site is judged both ways.
 fn judge(history: History, min_period: Period) -> (Verdict, Trend?) {
+  claim if result.0.is_suspect { trends.spans_over(history.survivors, 4 * min_period) }
+
   if history.survivors.is_empty() { return (:clear, none) }
   possible = history.survivors.filter(each => each.born > history.startup)
   if possible.is_empty() { return (:startup, none) }
@@ -62,6 +84,9 @@ fn judge(history: History, min_period: Period) -> (Verdict, Trend?) {
 
   possible_trend = trends.find(possible, history.uptime, min_period)
   certain_trend = trends.find(certain, history.uptime, min_period)
+  proof trends.recurring_is_no_burst(possible_trend, possible, min_period)
+  proof trends.recurring_is_no_burst(certain_trend, certain, min_period)
+
   match (classify(possible_trend, history.released), classify(certain_trend, history.released)) {
     (:leak, :leak) => (:leak, certain_trend)
     (:leak, _) => (:uncertain, possible_trend)
@@ -71,6 +96,13 @@ fn judge(history: History, min_period: Period) -> (Verdict, Trend?) {
 }
 
 fn classify(found: Trend?, released: [Released]) -> Verdict {
+  // **Leaks.** Leaving the same amount in every period, and releasing nothing, is always a leak.
+  claim if found is some(steady)
+      and released.is_empty()
+      and steady.left.all(bytes => bytes == steady.left[0] and bytes > 0) {
+    result is :leak
+  }
+
   trend = found else return :young
   if releases_old_objects(trend, released) { return :cycling }
   if not trend.is_recurring() { return :settled }

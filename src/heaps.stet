@@ -32,6 +32,49 @@ pub fn Heaps.new() -> Heaps { Heaps {} }
 
 // Applies an event to a run and its objects, unless the run is already past it.
 pub fn Heaps.record(edit self, edit run: Run, event: Event) {
+  spec is_repeat = event.sequence <= old run.last_sequence
+  spec follows_gap = event.sequence > old run.last_sequence + 1
+
+  // **Repeats.** An event that's sent again changes nothing, and nor does one that's refused.
+  claim if is_repeat or fails { identical(self, old self) and run == old run }
+  claim if succeeds {
+    run.last_sequence == max(old run.last_sequence, event.sequence)
+  }
+
+  claim fails
+    == (not is_repeat
+      and (event.uptime < old run.uptime or not (old self).has_room_for(run.id, event.action)))
+
+  // **Reuse.** An allocation makes a new and certain object, whatever was at its address. A release
+  // ends the object there. Neither touches any other.
+  claim if succeeds and not is_repeat {
+    match event.action {
+      :allocate(address, bytes, site) => {
+        @objects.differs_only_at(old @objects, (run.id, address))
+          and @objects.row((run.id, address)) is some(object)
+          and object.born == event.uptime
+          and object.bytes == bytes
+          and object.sequence == event.sequence
+          and @sites.row((run.id, site)) == object.site
+          and not run.is_uncertain(object.sequence)
+      }
+      :release(address) => {
+        @objects.differs_only_at(old @objects, (run.id, address))
+          and @objects.row((run.id, address)) is none
+      }
+      :tick => identical(self, old self)
+    }
+  }
+
+  // **Gaps.** A gap makes every earlier allocation uncertain, and nothing else changes which are.
+  claim if succeeds {
+    every allocation: Sequence {
+      if allocation <= old run.last_sequence {
+        run.is_uncertain(allocation) == (follows_gap or (old run).is_uncertain(allocation))
+      }
+    }
+  }
+
   if event.sequence < run.next_sequence() { return }
   if not @has_room_for(run.id, event.action) { fail Rejection.full }
 

@@ -39,6 +39,10 @@ pub fn Run.next_sequence(self) -> Int { @last_sequence + 1 }
 // Moves the run on to a later event, and notes any gap before it.
 pub fn Run.advance(edit self, event: Event) {
   require event.sequence > @last_sequence
+  claim fails == (event.uptime < old @uptime)
+  claim if fails { self == old self }
+  claim @id == old @id
+  claim if succeeds { @last_sequence == event.sequence and @uptime == event.uptime }
 
   if event.uptime < @uptime { fail Rejection.backward }
 

@@ -14,9 +14,25 @@ pub data Survivor { born: Millis, bytes: Bytes, is_uncertain: Bool = false }
 // those, up to the present. Its objects are too young to count as left behind.
 pub data Trend { start: Millis, period: Period, left: [Int; period_count] }
 
+pub spec fn Trend.is_measured_from(self, survivors: [Survivor]) -> Bool {
+  every i in 0..period_count {
+    @left[i] == survivors.sum(each => {
+      if @start + i * @period <= each.born < @start + i * @period + @period {
+        each.bytes
+      } else {
+        0
+      }
+    })
+  }
+}
+
 // Returns the longest stretch up to `now` in which the site kept leaving objects, or if there's
 // none, the stretch from its oldest survivor. Returns none if even that is too short to judge.
 pub fn find(survivors: [Survivor], now: Millis, min_period: Period) -> Trend? {
+  claim if result is some(found) {
+    found.period >= min_period and found.is_measured_from(survivors)
+  }
+
   whole = try measure(survivors, 0, now, min_period)
 
   // Old objects mustn't hide a leak that began later, so look again after each lull.
@@ -30,6 +46,10 @@ pub fn find(survivors: [Survivor], now: Millis, min_period: Period) -> Trend? {
 
 // Measures from the oldest survivor that was born at `since` or later.
 fn measure(survivors: [Survivor], since: Int, now: Millis, min_period: Period) -> Trend? {
+  claim if result is some(found) {
+    found.period >= min_period and found.is_measured_from(survivors)
+  }
+
   start = try survivors.filter(each => each.born >= since).map(each => each.born).min()
   period = (now - start) / (period_count + 1)
   if period < min_period { return none }
@@ -83,4 +103,33 @@ pub fn Trend.old_bytes(self) -> Int { @older_half().sum() }
 // The pace of the newer half.
 pub fn Trend.bytes_per_day(self) -> i128 {
   i128(@newer_half().sum()) * units.ms_per_day / (period_count / 2 * @period)
+}
+
+// ## Proofs
+
+// Whether two of the survivors were born more than `length` apart.
+pub spec fn spans_over(survivors: [Survivor], length: Int) -> Bool {
+  any first in survivors {
+    any last in survivors { last.born - first.born > length }
+  }
+}
+
+// The first and the last of six occupied periods have four whole periods between them.
+pub proof fn recurring_is_no_burst(found: Trend?, survivors: [Survivor], min_period: Period) {
+  require if found is some(given) {
+    given.period >= min_period and given.is_measured_from(survivors)
+  }
+
+  claim if found is some(given) and given.is_recurring() { spans_over(survivors, 4 * min_period) }
+
+  trend = found else return
+  if not trend.is_recurring() { return }
+  early = if trend.left[0] > 0 { 0 } else if trend.left[1] > 0 { 1 } else { 2 }
+  late = if trend.left[7] > 0 { 7 } else if trend.left[6] > 0 { 6 } else { 5 }
+  prove trend.left[early] > 0 and trend.left[late] > 0 and late >= early + 5
+  prove any first in survivors {
+    first.born < trend.start + early * trend.period + trend.period
+  }
+
+  prove any last in survivors { last.born >= trend.start + late * trend.period }
 }
