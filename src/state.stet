@@ -30,14 +30,40 @@ pub const database = saved_state.Database<State>.new()
 pub fn State.new() -> State { State {} }
 
 pub State is saved_state.Stored {
-  fn rules(_before: State, _after: State, edit _tx: saved_state.Tx) {}
+  fn rules(before: State, after: State, edit _tx: saved_state.Tx) {
+    proved require if before.is_valid() { after.is_valid() }
+  }
 }
+
+// No run or object has an id that's yet to be given out. That's why a new run starts empty.
+spec fn State.is_valid(self) -> Bool {
+  (every key: InstanceKey {
+    if @runs.row(key) is some(run) { run.id <= @last_run_id }
+  })
+    and (every key: (RunId, u64) {
+      if key.0 > @last_run_id { @heaps.objects.row(key) is none }
+    })
+}
+
+pub proof fn new_state_is_valid() { claim State.new().is_valid() }
 
 // ## Runs
 
 // Resumes the instance's run if `hello` names it. Any other name ends that run, and begins a new
 // one.
 pub fn State.greet(edit self, hello: Hello, now: Moment, min_period: Period) -> Run {
+  // **Restarts.** An instance that gives another run name has no objects, and nobody else is
+  // touched.
+  claim if succeeds {
+    @runs.row(hello.key()) == result and result.name == hello.run
+  }
+
+  claim if succeeds and (old self).is_valid() and (old @runs).row(hello.key())?.name != hello.run {
+    every address: u64 { @heaps.objects.row((result.id, address)) is none }
+  }
+
+  claim @runs.differs_only_at(old @runs, hello.key()) and identical(@heaps, old @heaps)
+
   known = @runs.get(hello.key()) else {
     if @runs.size() >= max_instances { fail Rejection.full }
     return @begin_run(hello, now, [])
