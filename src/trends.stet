@@ -127,9 +127,4 @@ pub proof fn recurring_is_no_burst(found: Trend?, survivors: [Survivor], min_per
   early = if trend.left[0] > 0 { 0 } else if trend.left[1] > 0 { 1 } else { 2 }
   late = if trend.left[7] > 0 { 7 } else if trend.left[6] > 0 { 6 } else { 5 }
   prove trend.left[early] > 0 and trend.left[late] > 0 and late >= early + 5
-  prove any first in survivors {
-    first.born < trend.start + early * trend.period + trend.period
-  }
-
-  prove any last in survivors { last.born >= trend.start + late * trend.period }
 }
