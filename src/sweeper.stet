@@ -17,9 +17,10 @@ pub fn sweep_until_canceled(forget_after: Duration, min_period: Period) {
   while tasks.sleep(sweep_interval) is :woke {
     silences = current_silences(silences)
     {
-      end_silent_runs(silences, forget_after, min_period)
+      // Removals come first, since ending a run needs room for its postmortem.
       remove_ended_objects()
       remove_old_postmortems()
+      end_silent_runs(silences, forget_after, min_period)
     } catch e {
       Log.line("can't finish a sweep: {e}")
     }
