@@ -14,3 +14,15 @@ SPEC.md is a brief, so these were decided without the owner.
 4. An object whose release could have fallen in a gap is marked uncertain, and nothing is called a leak on the strength of such objects.
 5. Code that leaves objects behind in period after period is a suspect. A single burst isn't, and nor is a cache that has leveled off or that releases its old objects.
 6. An event that was confirmed is never lost, and one that's sent again never counts twice.
+
+## Other rules
+- The events before a refused line are saved, so the next `HELLO` shows which one was refused. An instance that skips it makes a gap.
+- At a quota an allocation gets `ERR full`. It isn't quietly dropped, which would make the worst leak look as if it had stopped.
+- A release of an unknown address is ignored.
+- An object stays uncertain until it's released, its address is reused or its run ends.
+- A silent instance is reported as of its latest event.
+- An instance's last 16 replaced runs get `ERR ended`, so that a dying process can't end its successor.
+- A run that was ended for silence may come back, and starts with no objects. Silence counts only while the collector is up, and starts again when it restarts.
+- A `HELLO` that resumes a run may correct its `startup_ms`.
+- A report on an unknown service or site gets `ERR missing`, and not an empty list.
+- Every token may both send events and read reports, for any service.
