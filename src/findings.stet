@@ -1,6 +1,6 @@
 // Decides whether one site leaks in one run.
 import ./trends { Survivor, Trend }
-import ./units { Millis, Period }
+import ./units { Millis, Period, TotalBytes }
 
 // From the most worrying to the least.
 pub table Verdict | is_suspect: Bool {
@@ -15,7 +15,7 @@ pub table Verdict | is_suspect: Bool {
 }
 
 // The total of a site's objects that were released at about one age.
-pub data Released { age: Millis, bytes: i128 }
+pub data Released { age: Millis, bytes: TotalBytes }
 
 // What's known of one site in a run that has been up for `uptime`.
 pub data History {

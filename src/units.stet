@@ -16,6 +16,9 @@ pub type Sequence = Int where 1 <= it <= 1 << 62
 // The memory that one sampled object stands for, which is its size times its sampling weight.
 pub type Bytes = Int where 0 <= it <= 1 << 40
 
+// A sum of `Bytes`, with at most one for each of a run's events.
+pub type TotalBytes = i128 where 0 <= it <= 1 << 102
+
 // A place in the code. Reports print it, so it can't hold anything that would control a terminal.
 pub type Site = Text where is_site(it)
 
