@@ -83,6 +83,84 @@ test "after a restart, the run's suspects are only in the postmortem" {
   expect ask(state, "POSTMORTEM sho") fails :missing
 }
 
+// ## A leak that slows down
+
+const cart = Hello { ..web_1, run: "r1", startup: 600_000 }
+
+// A run with a sample of each size, an hour apart. It drops `lost` events before its last tick.
+fn cart_run(sizes: [Int], hello: Hello = cart, lost: Int = 0) -> State {
+  var state = State(), lines = List<Text>()
+  for i, size in sizes {
+    lines.push("ALLOC {i + 1} {(i + 1) * hour} {i} {size} 1000 cart.c:88")
+  }
+
+  lines.push("TICK {sizes.size + lost + 1} {sizes.size * hour}")
+  send(edit state, hello, lines)
+  state
+}
+
+fn slowed(after: Int, hours: Int) -> List<Int> {
+  List.filled_by(hours, i => if i < after { 1_000 } else { 400 })
+}
+
+// Sizes for 505 hours, which make periods of 56. The last size goes on to the end.
+fn by_periods(sizes: [Int; 8]) -> List<Int> { List.filled_by(505, i => sizes[min(i / 56, 7)]) }
+
+test "a leak that slowed down once is a suspect, at its new pace" {
+  state = cart_run(slowed(after: 168, hours: 505))
+  expect ask(state, each("SUSPECTS shop", "SITES shop")) == [
+    "verdict=leak growth_per_day=9600000 instances=1/1 live=302800000 uncertain=0 site=cart.c:88",
+  ]
+  expect ask(state, "EVIDENCE shop cart.c:88")[0].contains(
+    " since_ms=3600000 period_ms=201600000"
+      + " left=56000000,56000000,56000000,22400000,22400000,22400000,22400000,22400000 "
+  )
+}
+
+test "a leak that slowed down is in the postmortem" {
+  var state = cart_run(slowed(after: 168, hours: 505))
+  send(edit state, Hello { ..cart, run: "r2" }, [])
+  lines = ask(state, "POSTMORTEM shop")
+  expect lines.size == 1
+  expect lines[0].contains(" verdict=leak growth_per_day=9600000 ")
+    and lines[0].contains(" run=r1 ")
+}
+
+test "a leak that slowed down is uncertain after a gap" {
+  expect ask(cart_run(slowed(after: 168, hours: 505), lost: 1), "SUSPECTS shop") == [
+    "verdict=uncertain growth_per_day=9600000 instances=1/1 live=302800000 uncertain=302800000"
+      + " site=cart.c:88",
+  ]
+}
+
+test "a startup that slowed down is no suspect" {
+  state = cart_run(slowed(after: 168, hours: 505), Hello { ..cart, startup: 1_818_000_000 })
+  expect ask(state, "SITES shop")[0].starts_with("verdict=startup ")
+  expect ask(state, "SUSPECTS shop") == []
+}
+
+test "a site has stopped slowing if its last two periods left nine tenths of the two before" {
+  (last, start) = each((900, "verdict=leak growth_per_day=22800000 "), (899, "verdict=warming "))
+  state = cart_run(by_periods([4_000, 4_000, 4_000, 4_000, 1_000, 1_000, 900, last]))
+  expect ask(state, "SITES shop")[0].starts_with(start)
+}
+
+test "a cache that keeps slowing for weeks is warming" {
+  state = cart_run(by_periods([1_000, 800, 640, 512, 410, 328, 262, 210]))
+  expect ask(state, "SITES shop")[0].starts_with("verdict=warming ")
+  expect ask(state, "SUSPECTS shop") == []
+}
+
+test "a site hasn't stopped slowing until its periods are a day long" {
+  (hours, verdict, period) = each(
+    (216, "warming growth_per_day=0", 86_000_000),
+    (217, "leak growth_per_day=9600000", 86_400_000),
+  )
+  evidence = ask(cart_run(slowed(after: 72, hours: hours)), "EVIDENCE shop cart.c:88")
+  expect evidence[0].contains(" period_ms={period} ")
+  expect evidence[0].contains(" verdict={verdict} ")
+}
+
 // ## A simulated service
 
 const day = 24 * hour
