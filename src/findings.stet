@@ -60,6 +60,16 @@ pub fn examine(history: History, min_period: Period) -> Finding {
       and trend.left.count(bytes => bytes > 0) >= 6
   }
 
+  // **Slowed leaks.** A site that has stopped slowing is never called warming.
+  claim if result.verdict is :warming {
+    result.trend is some(trend) and not trend.has_stopped_slowing()
+  }
+
+  // **Caches.** A site that has tapered is no suspect until it has stopped slowing.
+  claim if result.verdict.is_suspect {
+    result.trend is some(trend) and (not trend.is_tapering() or trend.has_stopped_slowing())
+  }
+
   survivors = history.survivors
   (verdict, trend) = judge(history, min_period)
   Finding {
@@ -101,6 +111,21 @@ fn classify(found: Trend?, released: [Released]) -> Verdict {
       and released.is_empty()
       and steady.left.all(bytes => bytes == steady.left[0] and bytes > 0) {
     result is :leak
+  }
+
+  // So is doing that in the newer four, if they're a day long, however much the older ones left.
+  claim if found is some(slowed)
+      and released.is_empty()
+      and slowed.period >= units.ms_per_day
+      and slowed.left.all(bytes => bytes > 0)
+      and slowed.left[4..].all(bytes => bytes == slowed.left[4]) {
+    result is :leak
+  }
+
+  // **Caches.** Leaving at least a tenth less in each period than in the one before never is.
+  claim if found is some(filling)
+      and every i in 1..8 { 0 <= 10 * filling.left[i] <= 9 * filling.left[i - 1] } {
+    result is not :leak
   }
 
   trend = found else return :young

@@ -54,6 +54,21 @@ test "a trickle before a leak began doesn't water down its growth" {
   expect 143_000 < finding_at(14 * day, survivors).growth_per_day() < 145_000
 }
 
+type PeriodHours = Int where 24 <= it <= 100
+
+// Each of `earlier` is an object from somewhere in the older four periods.
+test "a steady leak is found, whatever else its older periods left" (
+  hours: PeriodHours,
+  earlier: List<Survivor>,
+) {
+  period = hours * hour
+  uptime = hour + 9 * period
+  others = earlier.map(each => Survivor { ..each, born: hour + each.born % (4 * period) })
+  found = finding_at(uptime, others + steady(hour, uptime, hour))
+  expect found.verdict == :leak
+  expect found.growth_per_day() == 24_000
+}
+
 test "one old object that was released doesn't clear a leak, and nor do many young ones" {
   released: List<Released> = [
     Released { age: 9 * day, bytes: 1_000 },

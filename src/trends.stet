@@ -92,6 +92,15 @@ pub fn Trend.is_tapering(self) -> Bool {
   2 * after <= before or (is_consistent and 4 * after <= 3 * before)
 }
 
+// Whether the newer half is level or rising, whatever the older half left. Periods of under a day
+// can't tell, since nights would decide.
+pub fn Trend.has_stopped_slowing(self) -> Bool {
+  newer = @newer_half()
+  @period >= units.ms_per_day
+    and newer.all(bytes => bytes > 0)
+    and 10 * newer[2..].sum() >= 9 * newer[..2].sum()
+}
+
 // The second largest, so that neither one burst nor a quiet weekend decides.
 fn usual_pace(periods: [Int]) -> Int { periods.sorted()[periods.size - 2] }
 
