@@ -131,7 +131,7 @@ fn classify(found: Trend?, released: [Released]) -> Verdict {
   trend = found else return :young
   if releases_old_objects(trend, released) { return :cycling }
   if not trend.is_recurring() { return :settled }
-  if trend.is_tapering() { :warming } else { :leak }
+  if trend.is_tapering() and not trend.has_stopped_slowing() { :warming } else { :leak }
 }
 
 // A cache that expires its entries has survivors of every age, as a leak does. What tells them

@@ -7,6 +7,11 @@ fn steady(from: Int, to: Int, step: Int = 10 * minute) -> List<Survivor> {
   List.filled_by((to - from).ceil_div(step), i => Survivor { born: from + i * step, bytes: 1_000 })
 }
 
+// One object a day, of each size in turn, from the end of the first hour.
+fn daily(sizes: [Int]) -> List<Survivor> {
+  List.filled_by(sizes.size, i => Survivor { born: hour + i * day, bytes: sizes[i] })
+}
+
 // A cache of 2,000 entries, whose misses fall by a factor of e in each `pace`.
 fn warming_cache(pace: Int, uptime: Int) -> List<Survivor> {
   entries = List.filled_by(2_000, i => {
@@ -67,6 +72,34 @@ test "a steady leak is found, whatever else its older periods left" (
   found = finding_at(uptime, others + steady(hour, uptime, hour))
   expect found.verdict == :leak
   expect found.growth_per_day() == 24_000
+}
+
+test "a leak that falls to 40% on day 7 is off the list only from about day 12 to day 15" {
+  days = each(8..=40)
+  survivors = steady(hour, 7 * day) + steady(7 * day, days * day, 25 * minute)
+  expected: Verdict = if 12 < days <= 15 { :warming } else { :leak }
+  expect finding_at(days * day, survivors).verdict == expected
+}
+
+test "a site hasn't stopped slowing if one of its newer periods left nothing" {
+  var sizes = [900, 900, 900, 900, 10, 10, 30, 30]
+  quiet = each(4..8)
+  sizes[quiet] = 0
+  expect finding_at(hour + 9 * day, daily(sizes)).verdict == :warming
+  sizes[quiet] = 1
+  expect finding_at(hour + 9 * day, daily(sizes)).verdict == :leak
+}
+
+test "a site that has stopped slowing is still cycling if it releases its old objects" {
+  released: List<Released> = [Released { age: 6 * day, bytes: 4 }]
+  expect finding_at(hour + 9 * day, daily([4, 4, 4, 4, 1, 1, 1, 1]), released).verdict == :cycling
+}
+
+test "a site is uncertain if it has stopped slowing only with uncertain objects, or only without" {
+  (last, doubtful_day) = each((10, 7), (100, 4))
+  certain = daily([400, 400, 400, 400, 100, 100, 100, last])
+  doubtful = Survivor { born: hour + doubtful_day * day, bytes: 90, is_uncertain: true }
+  expect finding_at(hour + 9 * day, certain + [doubtful]).verdict == :uncertain
 }
 
 test "one old object that was released doesn't clear a leak, and nor do many young ones" {
