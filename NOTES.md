@@ -1,21 +1,22 @@
 # Notes
 
 ## Open questions
-SPEC.md is a brief, so these were decided without the owner.
-- **When does startup end?** Each instance says how long its startup lasts, since only it can know.
-- **What is a reporting gap?** A jump in an instance's event numbers. A broken connection isn't one if the instance sends the missing events afterward.
-- **Should evidence outlive a restart?** Running out of memory causes one, just when the evidence is wanted. So a run's last suspects are kept, in a report apart from that on live objects.
-- **Is a cache that still fills at a steady pace a suspect?** Yes, until it slows, stops or evicts. Before that, its objects' ages are exactly those of a leak.
+- **What if a site is warming with its uncertain objects, but has stopped slowing without them?** It's `uncertain`, and so a suspect, like any site that leaks only one way. Its `left` then shows the periods without them.
 
 ## Rules that must always hold
-1. Memory that was allocated only at startup is never called a leak.
+1. Memory that was allocated only at startup is never called a leak, and never makes a site one.
 2. A reused address is a new object, with nothing of the old one's age, size, site or uncertainty.
 3. A restart ends all of that instance's objects, and nobody else's.
 4. An object whose release could have fallen in a gap is marked uncertain, and nothing is called a leak on the strength of such objects.
 5. Code that leaves objects behind in period after period is a suspect. A single burst isn't, and nor is a cache that has leveled off or that releases its old objects.
 6. An event that was confirmed is never lost, and one that's sent again never counts twice.
+7. A site that has stopped slowing, as README.md defines it, is never called warming. One whose newer periods leave little enough for `warming`, and that hasn't stopped slowing, is no suspect.
 
 ## Other rules
+- Each instance says how long its startup lasts.
+- A reporting gap is a jump in an instance's event numbers. A broken connection isn't one if the instance sends the missing events afterward.
+- A run's last suspects outlive a restart, in a report apart from that on live objects. A saved postmortem is never judged again.
+- A cache that still fills at a steady pace is a suspect until it slows, stops or evicts. It's one again if it then stops slowing.
 - The events before a refused line are saved, so the next `HELLO` shows which one was refused. An instance that skips it makes a gap.
 - At a quota an allocation gets `ERR full`. It isn't quietly dropped, which would make the worst leak look as if it had stopped.
 - A release of an unknown address is ignored.
