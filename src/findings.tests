@@ -154,3 +154,48 @@ test "the order of the survivors doesn't matter" (history: History, min_period: 
   backward = History { ..history, survivors: history.survivors.reversed() }
   expect examine(backward, min_period) == examine(history, min_period)
 }
+
+// ## Both sides of each threshold
+
+// A site whose eight periods of an hour left these amounts. That's too short to stop slowing.
+fn hourly_verdict(left: [Int; 8], released: List<Released> = []) -> Verdict {
+  survivors = List.filled_by(8, i => Survivor { born: (i + 1) * hour, bytes: left[i] })
+  finding_at(10 * hour, survivors, released).verdict
+}
+
+test "a site is cycling once a fifth of what grew old was released" {
+  left = [70, 90, 110, 130, 200, 200, 200, 200]
+  oldest = Released { age: 9 * hour, bytes: 60 }
+  expect hourly_verdict(left, [oldest, Released { age: 5 * hour, bytes: 40 }]) == :cycling
+  expect hourly_verdict(left, [oldest, Released { age: 5 * hour, bytes: 39 }]) == :leak
+  expect hourly_verdict(left, [oldest, Released { age: 5 * hour - 1, bytes: 40 }]) == :leak
+}
+
+test "a site is warming once its pace has fallen to a half" {
+  expect hourly_verdict([1_000, 1_000, 1_000, 400, 500, 500, 500, 500]) == :warming
+  expect hourly_verdict([1_000, 1_000, 1_000, 400, 501, 501, 501, 501]) == :leak
+}
+
+test "three quarters is enough if each newer period is below every older one" {
+  expect hourly_verdict([1_000, 1_000, 1_000, 800, 750, 750, 750, 799]) == :warming
+  expect hourly_verdict([1_000, 1_000, 1_000, 800, 751, 751, 751, 799]) == :leak
+  expect hourly_verdict([1_000, 1_000, 1_000, 800, 750, 750, 750, 800]) == :leak
+}
+
+test "it takes two large periods of the four to set a pace" {
+  expect hourly_verdict([900, 100, 100, 100, 100, 100, 100, 100]) == :leak
+  expect hourly_verdict([900, 100, 900, 100, 100, 100, 100, 100]) == :warming
+  expect hourly_verdict([900, 900, 900, 900, 100, 900, 100, 100]) == :warming
+  expect hourly_verdict([900, 900, 900, 900, 100, 900, 100, 900]) == :leak
+}
+
+test "a leak needs survivors from six periods" {
+  expect hourly_verdict([1, 0, 1, 1, 1, 0, 1, 1]) == :leak
+  expect hourly_verdict([1, 0, 1, 0, 1, 0, 1, 1]) == :settled
+}
+
+test "a period is a lull if it left a tenth of the newer pace, or less" {
+  (trickle, start) = each((2_400, hour + day), (2_401, hour))
+  survivors = daily([trickle; 3]) + steady(hour + 3 * day, hour + 9 * day, hour)
+  expect finding_at(hour + 9 * day, survivors).trend?.start == start
+}
