@@ -1,4 +1,5 @@
 // Decides whether one site leaks in one run.
+import ./criteria
 import ./trends { Survivor, Trend }
 import ./units { Millis, Period, TotalBytes }
 
@@ -60,14 +61,15 @@ pub fn examine(history: History, min_period: Period) -> Finding {
       and trend.left.count(bytes => bytes > 0) >= 6
   }
 
-  // **Slowed leaks.** A site that has stopped slowing is never called warming.
-  claim if result.verdict is :warming {
-    result.trend is some(trend) and not trend.has_stopped_slowing()
-  }
-
-  // **Caches.** A site that has tapered is no suspect until it has stopped slowing.
-  claim if result.verdict.is_suspect {
-    result.trend is some(trend) and (not trend.is_tapering() or trend.has_stopped_slowing())
+  // **Verdicts.** Each means what README.md says, going by the periods that are shown. So a site
+  // that has stopped slowing is never called warming, and any other that has tapered is no suspect.
+  claim match (result.verdict, result.trend) {
+    (:leak | :uncertain, some(trend)) => criteria.leaks(trend, history.released)
+    (:warming, some(trend)) => criteria.is_warming(trend)
+    (:cycling, some(trend)) => criteria.is_cycling(trend, history.released)
+    (:settled, some(trend)) => not criteria.recurs(trend)
+    (:young | :startup | :clear, none) => true
+    else => false
   }
 
   survivors = history.survivors
@@ -106,6 +108,8 @@ fn judge(history: History, min_period: Period) -> (Verdict, Trend?) {
 }
 
 fn classify(found: Trend?, released: [Released]) -> Verdict {
+  claim (result is :leak) == (found is some(shown) and criteria.leaks(shown, released))
+
   // **Leaks.** Leaving the same amount in every period, and releasing nothing, is always a leak.
   claim if found is some(steady)
       and released.is_empty()
@@ -137,6 +141,8 @@ fn classify(found: Trend?, released: [Released]) -> Verdict {
 // A cache that expires its entries has survivors of every age, as a leak does. What tells them
 // apart is that a fifth or more of the bytes that grew old have been released.
 fn releases_old_objects(trend: Trend, released: [Released]) -> Bool {
+  claim result == criteria.is_cycling(trend, released)
+
   released_old = released.filter(each => each.age >= trend.old_age()).sum(each => each.bytes)
   released_old > 0 and 4 * released_old >= trend.old_bytes()
 }

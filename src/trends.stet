@@ -1,6 +1,7 @@
 // Sorts one site's survivors by age, to see whether it leaves objects behind in period after
 // period. The periods stretch to cover the survivors' ages, so a nightly job shows up as well as a
 // busy handler does.
+import ./criteria
 import ./units { Bytes, Millis, Period }
 
 const period_count = 8
@@ -86,6 +87,8 @@ fn Trend.newer_half(self) -> [Int] { @left[period_count / 2..] }
 // can cause a fall by a quarter, so that counts only if every newer period is below every older
 // one.
 pub fn Trend.is_tapering(self) -> Bool {
+  claim result == criteria.has_tapered(self)
+
   (older, newer) = (@older_half(), @newer_half())
   is_consistent = newer.all(late => older.all(early => late < early))
   (before, after) = (usual_pace(older), usual_pace(newer))
@@ -95,6 +98,8 @@ pub fn Trend.is_tapering(self) -> Bool {
 // Whether the newer half is level or rising, whatever the older half left. Periods of under a day
 // can't tell, since nights would decide.
 pub fn Trend.has_stopped_slowing(self) -> Bool {
+  claim result == criteria.has_stopped_slowing(self)
+
   newer = @newer_half()
   @period >= units.ms_per_day
     and newer.all(bytes => bytes > 0)

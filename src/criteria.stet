@@ -1,0 +1,43 @@
+// README.md's definitions, for claims to use. They repeat its numbers, and call none of the code
+// that they judge, so that a slip there can't change them too.
+import ./findings { Released }
+import ./trends { Trend }
+
+// The second largest of four amounts.
+spec fn pace(a: Int, b: Int, c: Int, d: Int) -> Int {
+  max(min(max(a, b), max(c, d)), max(min(a, b), min(c, d)))
+}
+
+pub spec fn recurs(trend: Trend) -> Bool { trend.left.count(bytes => bytes > 0) >= 6 }
+
+pub spec fn has_tapered(trend: Trend) -> Bool {
+  [a, b, c, d, e, f, g, h] = trend.left
+  (older, newer) = (pace(a, b, c, d), pace(e, f, g, h))
+  is_each_below = max(max(e, f), max(g, h)) < min(min(a, b), min(c, d))
+  2 * newer <= older or (is_each_below and 4 * newer <= 3 * older)
+}
+
+pub spec fn has_stopped_slowing(trend: Trend) -> Bool {
+  [_, _, _, _, e, f, g, h] = trend.left
+  trend.period >= 86_400_000 and min(min(e, f), min(g, h)) > 0 and 10 * (g + h) >= 9 * (e + f)
+}
+
+pub spec fn is_warming(trend: Trend) -> Bool {
+  has_tapered(trend) and not has_stopped_slowing(trend)
+}
+
+// The bytes that were released at `age` or older.
+pub spec fn released_from(released: [Released], age: Int) -> Int {
+  released.filter(each => each.age >= age).sum(each => each.bytes)
+}
+
+// Whether a fifth or more of what grew five periods old was released.
+pub spec fn is_cycling(trend: Trend, released: [Released]) -> Bool {
+  [a, b, c, d, _, _, _, _] = trend.left
+  gone = released_from(released, 5 * trend.period)
+  gone > 0 and 5 * gone >= gone + a + b + c + d
+}
+
+pub spec fn leaks(trend: Trend, released: [Released]) -> Bool {
+  recurs(trend) and not is_warming(trend) and not is_cycling(trend, released)
+}
