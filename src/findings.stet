@@ -15,6 +15,8 @@ pub table Verdict | is_suspect: Bool {
   clear           | false  // It has no survivors.
 }
 
+claim every verdict: Verdict { verdict.is_suspect == (verdict is :leak | :uncertain) }
+
 // The total of a site's objects that were released at about one age.
 pub data Released { age: Millis, bytes: TotalBytes }
 
@@ -37,6 +39,14 @@ pub data Finding {
 }
 
 pub fn Finding.growth_per_day(self) -> i128 {
+  // It's the pace of the newer four periods, and only a suspect has one.
+  claim result
+    == if @verdict is :leak | :uncertain and @trend is some(shown) {
+      shown.left[4..].sum() * 86_400_000 / (4 * shown.period)
+    } else {
+      0
+    }
+
   if @verdict.is_suspect and @trend is some(trend) { trend.bytes_per_day() } else { 0 }
 }
 
@@ -71,6 +81,14 @@ pub fn examine(history: History, min_period: Period) -> Finding {
     (:young | :startup | :clear, none) => true
     else => false
   }
+
+  // **Totals.** Whatever the verdict, each survivor counts once, and every uncertain one is shown.
+  claim result.samples == history.survivors.size
+  claim result.live_bytes == history.survivors.sum(each => each.bytes)
+  claim result.uncertain_bytes
+    == history.survivors.sum(each => if each.is_uncertain { each.bytes } else { 0 })
+  claim result.startup_bytes
+    == history.survivors.sum(each => if each.born <= history.startup { each.bytes } else { 0 })
 
   survivors = history.survivors
   (verdict, trend) = judge(history, min_period)
