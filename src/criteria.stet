@@ -1,7 +1,9 @@
 // README.md's definitions, for claims to use. They repeat its numbers, and call none of the code
 // that they judge, so that a slip there can't change them too.
-import ./findings { Released }
-import ./trends { Trend }
+import ./findings { History, Released }
+import ./trends { Survivor, Trend }
+
+// ## Verdicts
 
 // The second largest of four amounts.
 spec fn pace(a: Int, b: Int, c: Int, d: Int) -> Int {
@@ -40,4 +42,27 @@ pub spec fn is_cycling(trend: Trend, released: [Released]) -> Bool {
 
 pub spec fn leaks(trend: Trend, released: [Released]) -> Bool {
   recurs(trend) and not is_warming(trend) and not is_cycling(trend, released)
+}
+
+// ## Periods
+
+pub spec fn after_startup(history: History) -> [Survivor] {
+  history.survivors.filter(each => each.born > history.startup)
+}
+
+// Whether the periods are ninths of some survivor's age, and hold what was left in each.
+pub spec fn is_stretch(trend: Trend, survivors: [Survivor], now: Int) -> Bool {
+  survivors.any(each => each.born == trend.start)
+    and trend.period == (now - trend.start) / 9
+    and trend.is_measured_from(survivors)
+}
+
+// The same, from the oldest survivor.
+pub spec fn is_whole_stretch(trend: Trend, survivors: [Survivor], now: Int) -> Bool {
+  is_stretch(trend, survivors, now) and survivors.all(each => each.born >= trend.start)
+}
+
+pub spec fn has_few_lulls(trend: Trend) -> Bool {
+  [_, _, _, _, e, f, g, h] = trend.left
+  trend.left.count(bytes => bytes <= pace(e, f, g, h) / 10) <= 2
 }

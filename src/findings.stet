@@ -51,6 +51,8 @@ pub fn Finding.growth_per_day(self) -> i128 {
 }
 
 pub fn examine(history: History, min_period: Period) -> Finding {
+  spec evidence = criteria.after_startup(history)
+
   // **Startup.** Memory that was allocated only at startup is never a suspect.
   claim if history.survivors.all(each => each.born <= history.startup) {
     not result.verdict.is_suspect
@@ -80,6 +82,16 @@ pub fn examine(history: History, min_period: Period) -> Finding {
     (:settled, some(trend)) => not criteria.recurs(trend)
     (:young | :startup | :clear, none) => true
     else => false
+  }
+
+  // **Periods.** A site is judged as soon as a survivor from after startup is nine periods old.
+  claim (result.verdict is :clear) == history.survivors.is_empty()
+  claim (result.verdict is :clear | :startup) == evidence.is_empty()
+  claim (result.trend is none) == evidence.all(each => history.uptime - each.born < 9 * min_period)
+
+  // The periods that are shown for a site that's no suspect count its uncertain objects too.
+  claim if result.trend is some(trend) and not result.verdict.is_suspect {
+    criteria.is_stretch(trend, evidence, history.uptime)
   }
 
   // **Totals.** Whatever the verdict, each survivor counts once, and every uncertain one is shown.

@@ -30,8 +30,19 @@ pub spec fn Trend.is_measured_from(self, survivors: [Survivor]) -> Bool {
 // Returns the longest stretch up to `now` in which the site kept leaving objects, or if there's
 // none, the stretch from its oldest survivor. Returns none if even that is too short to judge.
 pub fn find(survivors: [Survivor], now: Millis, min_period: Period) -> Trend? {
+  claim (result is none) == survivors.all(each => now - each.born < 9 * min_period)
   claim if result is some(found) {
-    found.period >= min_period and found.is_measured_from(survivors)
+    found.period >= min_period
+      and criteria.is_stretch(found, survivors, now)
+      and (criteria.has_few_lulls(found) or criteria.is_whole_stretch(found, survivors, now))
+  }
+
+  claim every stretch: Trend {
+    if criteria.is_whole_stretch(stretch, survivors, now)
+        and stretch.period >= min_period
+        and criteria.has_few_lulls(stretch) {
+      result == stretch
+    }
   }
 
   whole = try measure(survivors, 0, now, min_period)
@@ -47,8 +58,12 @@ pub fn find(survivors: [Survivor], now: Millis, min_period: Period) -> Trend? {
 
 // Measures from the oldest survivor that was born at `since` or later.
 fn measure(survivors: [Survivor], since: Int, now: Millis, min_period: Period) -> Trend? {
+  claim (result is none)
+    == survivors.all(each => each.born < since or now - each.born < 9 * min_period)
   claim if result is some(found) {
-    found.period >= min_period and found.is_measured_from(survivors)
+    found.period >= min_period
+      and criteria.is_stretch(found, survivors, now)
+      and survivors.all(each => each.born < since or each.born >= found.start)
   }
 
   start = try survivors.filter(each => each.born >= since).map(each => each.born).min()
@@ -71,6 +86,8 @@ pub fn Trend.is_recurring(self) -> Bool { @left.count(bytes => bytes > 0) >= min
 fn Trend.is_lull(self, bytes: Int) -> Bool { bytes <= usual_pace(@newer_half()) / 10 }
 
 fn Trend.is_sustained(self) -> Bool {
+  claim result == criteria.has_few_lulls(self)
+
   @left.count(bytes => not @is_lull(bytes)) >= min_occupied_periods
 }
 
