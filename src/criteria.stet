@@ -44,6 +44,17 @@ pub spec fn leaks(trend: Trend, released: [Released]) -> Bool {
   recurs(trend) and not is_warming(trend) and not is_cycling(trend, released)
 }
 
+// Whether each period left more than three quarters as much as the fullest.
+pub spec fn is_steady(trend: Trend) -> Bool {
+  claim if result {
+    recurs(trend) and has_few_lulls(trend) and not has_tapered(trend)
+  }
+
+  every least in trend.left {
+    every most in trend.left { 4 * least > 3 * most }
+  }
+}
+
 // ## Periods
 
 pub spec fn after_startup(history: History) -> [Survivor] {

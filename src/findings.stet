@@ -94,6 +94,19 @@ pub fn examine(history: History, min_period: Period) -> Finding {
     criteria.is_stretch(trend, evidence, history.uptime)
   }
 
+  // **Leaks.** A site that leaves about as much in every period, and keeps it, is always found.
+  claim every whole: Trend {
+    if criteria.is_whole_stretch(whole, evidence, history.uptime)
+        and whole.period >= min_period
+        and criteria.is_steady(whole)
+        and not criteria.is_cycling(whole, history.released) {
+      result.verdict.is_suspect
+        and if evidence.all(each => not each.is_uncertain) {
+          result.verdict is :leak and result.trend == whole
+        }
+    }
+  }
+
   // **Totals.** Whatever the verdict, each survivor counts once, and every uncertain one is shown.
   claim result.samples == history.survivors.size
   claim result.live_bytes == history.survivors.sum(each => each.bytes)
@@ -123,6 +136,7 @@ fn judge(history: History, min_period: Period) -> (Verdict, Trend?) {
   possible = history.survivors.filter(each => each.born > history.startup)
   if possible.is_empty() { return (:startup, none) }
   certain = possible.filter(each => not each.is_uncertain)
+  prove if possible.all(each => not each.is_uncertain) { certain == possible }
 
   possible_trend = trends.find(possible, history.uptime, min_period)
   certain_trend = trends.find(certain, history.uptime, min_period)

@@ -74,6 +74,24 @@ test "a steady leak is found, whatever else its older periods left" (
   expect found.growth_per_day() == 24_000
 }
 
+type SampleCount = Int where 40 <= it <= 200
+type SampleInterval = Int where 15 * minute <= it <= 30 * day
+type SampleBytes = units.Bytes where it > 0
+
+// With four samples or more in a period, one more or less can't look like tapering.
+test "a leak at a fixed interval is found, whatever its pace and size" (
+  count: SampleCount,
+  interval: SampleInterval,
+  bytes: SampleBytes,
+) {
+  survivors = List.filled_by(count, i => Survivor { born: hour + i * interval, bytes })
+  found = finding_at(hour + count * interval, survivors)
+  expect found.verdict == :leak
+
+  true_growth = i128(bytes) * day / interval
+  expect true_growth * 15 / 16 <= found.growth_per_day() <= true_growth * 17 / 16 + 1
+}
+
 test "a leak that falls to 40% on day 7 is off the list only from about day 12 to day 15" {
   days = each(8..=40)
   survivors = steady(hour, 7 * day) + steady(7 * day, days * day, 25 * minute)
