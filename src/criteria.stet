@@ -77,3 +77,34 @@ pub spec fn has_few_lulls(trend: Trend) -> Bool {
   [_, _, _, _, e, f, g, h] = trend.left
   trend.left.count(bytes => bytes <= pace(e, f, g, h) / 10) <= 2
 }
+
+// ## Caches
+
+// Whether a site has released a quarter as much as it holds, counting only what had reached five
+// ninths of its oldest survivor's age. That doesn't depend on which periods it's judged by.
+pub spec fn expires_entries(history: History) -> Bool {
+  held = after_startup(history)
+  oldest = held.map(each => each.born).min() else return false
+  old_age = 5 * (history.uptime - oldest) / 9
+  4 * released_from(history.released, old_age) >= held.sum(each => each.bytes)
+}
+
+// Any stretch has periods that are no longer than the whole one's, and holds no more.
+pub proof fn expiring_is_no_leak(history: History, found: Trend?, counted: [Survivor]) {
+  require every each in counted { after_startup(history).has(each) }
+  require counted.sum(each => each.bytes) <= after_startup(history).sum(each => each.bytes)
+  require if found is some(given) { is_stretch(given, counted, history.uptime) }
+
+  claim if expires_entries(history) and found is some(given) { not leaks(given, history.released) }
+
+  trend = found else return
+  oldest = after_startup(history).map(each => each.born).min() else return
+  old_age = 5 * (history.uptime - oldest) / 9
+  prove oldest <= trend.start
+  prove 5 * trend.period <= old_age
+  prove released_from(history.released, 5 * trend.period)
+    >= released_from(history.released, old_age)
+  [a, b, c, d, _, _, _, _] = trend.left
+  prove min(min(a, b), min(c, d)) >= 0
+  prove a + b + c + d <= counted.sum(each => each.bytes)
+}

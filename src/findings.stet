@@ -107,6 +107,9 @@ pub fn examine(history: History, min_period: Period) -> Finding {
     }
   }
 
+  // **Caches.** A cache that releases its old objects is no suspect.
+  claim if criteria.expires_entries(history) { not result.verdict.is_suspect }
+
   // **Totals.** Whatever the verdict, each survivor counts once, and every uncertain one is shown.
   claim result.samples == history.survivors.size
   claim result.live_bytes == history.survivors.sum(each => each.bytes)
@@ -131,6 +134,7 @@ pub fn examine(history: History, min_period: Period) -> Finding {
 // a cache's last few entries. So the site is judged both ways.
 fn judge(history: History, min_period: Period) -> (Verdict, Trend?) {
   claim if result.0.is_suspect { trends.spans_over(history.survivors, 4 * min_period) }
+  claim if criteria.expires_entries(history) { not result.0.is_suspect }
 
   if history.survivors.is_empty() { return (:clear, none) }
   possible = history.survivors.filter(each => each.born > history.startup)
@@ -142,6 +146,8 @@ fn judge(history: History, min_period: Period) -> (Verdict, Trend?) {
   certain_trend = trends.find(certain, history.uptime, min_period)
   proof trends.recurring_is_no_burst(possible_trend, possible, min_period)
   proof trends.recurring_is_no_burst(certain_trend, certain, min_period)
+  proof criteria.expiring_is_no_leak(history, possible_trend, possible)
+  proof criteria.expiring_is_no_leak(history, certain_trend, certain)
 
   match (classify(possible_trend, history.released), classify(certain_trend, history.released)) {
     (:leak, :leak) => (:leak, certain_trend)

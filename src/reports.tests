@@ -53,6 +53,20 @@ test "a cache that releases or overwrites its day-old entries is listed, but not
     == ["verdict=cycling growth_per_day=0 instances=1/1 live=240 uncertain=0 site=cache"]
 }
 
+type CacheSize = Int where 1 <= it <= 60
+type MissInterval = Int where 1 <= it <= 30 * day
+
+test "a cache is no suspect once it has replaced a quarter of its entries" (
+  size: CacheSize,
+  interval: MissInterval,
+) {
+  var state = State()
+  for misses in 1..=3 * size {
+    send(edit state, web_1, ["ALLOC {misses} {misses * interval} {misses % size} 10 1 cache"])
+    if 4 * (misses - size) >= size { expect ask(state, "SUSPECTS shop") == [] }
+  }
+}
+
 test "releasing startup memory doesn't clear a leak at the same site" {
   var state = State()
   send(edit state, web_1, ["ALLOC 1 0 abc 1000000 1 pool"])
