@@ -196,3 +196,43 @@ fn releases_old_objects(trend: Trend, released: [Released]) -> Bool {
   released_old = released.filter(each => each.age >= trend.old_age()).sum(each => each.bytes)
   released_old > 0 and 4 * released_old >= trend.old_bytes()
 }
+
+// ## What a verdict doesn't depend on
+
+// **Startup.** Adding or removing startup memory never changes whether a site is a suspect, or how
+// fast it grows.
+pub proof fn startup_memory_is_ignored(a: History, b: History, min_period: Period) {
+  require criteria.after_startup(a) == criteria.after_startup(b)
+  require a.uptime == b.uptime and a.released == b.released
+
+  claim if examine(a, min_period).verdict.is_suspect {
+    examine(a, min_period).verdict == examine(b, min_period).verdict
+  }
+
+  claim examine(a, min_period).trend == examine(b, min_period).trend
+}
+
+// **Gaps.** A leak would still be one if all of its uncertain objects were gone.
+pub proof fn leak_needs_no_uncertain_object(all: History, certain: History, min_period: Period) {
+  require certain
+    == History { ..all, survivors: all.survivors.filter(each => not each.is_uncertain) }
+
+  claim if examine(all, min_period).verdict is :leak {
+    examine(certain, min_period).verdict is :leak
+  }
+
+  evidence = criteria.after_startup(certain)
+  filters_commute(all.survivors, each => not each.is_uncertain, each => each.born > all.startup)
+  prove evidence == criteria.after_startup(all).filter(each => not each.is_uncertain)
+  if judge(all, min_period).0 is not :leak { return }
+  prove classify(trends.find(evidence, all.uptime, min_period), all.released) is :leak
+  prove not evidence.is_empty()
+  prove evidence == evidence.filter(each => not each.is_uncertain)
+  prove judge(certain, min_period).0 is :leak
+}
+
+proof fn filters_commute<T: Exact>(items: [T], f: fn(T) -> Bool, g: fn(T) -> Bool) {
+  claim identical(items.filter(f).filter(g), items.filter(g).filter(f))
+
+  if not items.is_empty() { filters_commute(items[..items.size - 1], f, g) }
+}
