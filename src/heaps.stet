@@ -30,6 +30,23 @@ pub Heaps is store.Tables
 
 pub fn Heaps.new() -> Heaps { Heaps {} }
 
+// Whether a run has the same objects, sites and releases in both.
+pub spec fn Heaps.agrees_on(self, other: Heaps, run: RunId) -> Bool {
+  (every address: u64 {
+    @objects.row((run, address)) == other.objects.row((run, address))
+  })
+    and (every site: Site { @sites.row((run, site)) == other.sites.row((run, site)) })
+    and (every key: (RunId, SiteId, Millis) {
+      key.0 != run or @released.row(key) == other.released.row(key)
+    })
+}
+
+pub spec fn Heaps.has_nothing_of(self, run: RunId) -> Bool {
+  (every address: u64 { @objects.row((run, address)) is none })
+    and (every site: Site { @sites.row((run, site)) is none })
+    and (every key: (RunId, SiteId, Millis) { key.0 != run or @released.row(key) is none })
+}
+
 // Applies an event to a run and its objects, unless the run is already past it.
 pub fn Heaps.record(edit self, edit run: Run, event: Event) {
   spec is_repeat = event.sequence <= old run.last_sequence
@@ -74,6 +91,9 @@ pub fn Heaps.record(edit self, edit run: Run, event: Event) {
       }
     }
   }
+
+  // **Other runs** are left alone.
+  claim every other: RunId { other == run.id or @agrees_on(old self, other) }
 
   if event.sequence < run.next_sequence() { return }
   if not @has_room_for(run.id, event.action) { fail Rejection.full }
@@ -156,6 +176,8 @@ pub fn Heaps.histories(self, run: Run) -> Map<Site, History> {
 
 // Removes a batch of an ended run's rows, and returns whether it may have more.
 pub fn Heaps.remove_some(edit self, run: RunId) -> Bool {
+  claim every other: RunId { other == run or @agrees_on(old self, other) }
+
   counts = [
     @objects.remove_range(:under(run), rows_per_removal).size,
     @released.remove_range(:under(run), rows_per_removal).size,

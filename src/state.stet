@@ -35,14 +35,33 @@ pub State is saved_state.Stored {
   }
 }
 
-// No run or object has an id that's yet to be given out. That's why a new run starts empty.
 spec fn State.is_valid(self) -> Bool {
+  @has_distinct_ids() and @uses_only_given_ids() and @sweeps_only_ended_runs()
+}
+
+// No two instances share a run id, so they never share an object.
+spec fn State.has_distinct_ids(self) -> Bool {
+  every a: InstanceKey {
+    every b: InstanceKey {
+      if a != b and @runs.row(a) is some(run) { @runs.row(b)?.id != run.id }
+    }
+  }
+}
+
+// Nothing has an id that's yet to be given out. That's why a new run starts empty.
+spec fn State.uses_only_given_ids(self) -> Bool {
   (every key: InstanceKey {
     if @runs.row(key) is some(run) { run.id <= @last_run_id }
   })
-    and (every key: (RunId, u64) {
-      if key.0 > @last_run_id { @heaps.objects.row(key) is none }
+    and (every id: RunId {
+      if id > @last_run_id { @heaps.has_nothing_of(id) and @unswept.row(id) is none }
     })
+}
+
+spec fn State.sweeps_only_ended_runs(self) -> Bool {
+  every key: InstanceKey {
+    if @runs.row(key) is some(run) { @unswept.row(run.id) is none }
+  }
 }
 
 pub proof fn new_state_is_valid() { claim State.new().is_valid() }
@@ -55,11 +74,13 @@ pub fn State.greet(edit self, hello: Hello, now: Moment, min_period: Period) -> 
   // **Restarts.** An instance that gives another run name has no objects, and nobody else is
   // touched.
   claim if succeeds {
-    @runs.row(hello.key()) == result and result.name == hello.run
+    @runs.row(hello.key()) == result
+      and result.name == hello.run
+      and result.startup == hello.startup
   }
 
   claim if succeeds and (old self).is_valid() and (old @runs).row(hello.key())?.name != hello.run {
-    every address: u64 { @heaps.objects.row((result.id, address)) is none }
+    @heaps.has_nothing_of(result.id) and result.last_sequence == 0
   }
 
   claim @runs.differs_only_at(old @runs, hello.key()) and identical(@heaps, old @heaps)
