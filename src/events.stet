@@ -7,3 +7,18 @@ pub type Action =
   | tick  // Nothing happened, but time passed.
 
 pub data Event { sequence: Sequence, uptime: Millis, action: Action }
+
+pub spec fn Event.address(self) -> u64? {
+  match @action {
+    :allocate(address, _, _) | :release(address) => address
+    :tick => none
+  }
+}
+
+// Whether the event at `at` is no repeat, and is the last in `batch` to name its address.
+pub spec fn is_last_word(batch: [Event], at: Int, last_sequence: Int) -> Bool {
+  batch.get(at) is some(event)
+    and event.sequence > last_sequence
+    and (every earlier in 0..at { batch[earlier].sequence < event.sequence })
+    and (every later in at + 1..batch.size { batch[later].address() != event.address() })
+}

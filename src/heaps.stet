@@ -47,6 +47,21 @@ pub spec fn Heaps.has_nothing_of(self, run: RunId) -> Bool {
     and (every key: (RunId, SiteId, Millis) { key.0 != run or @released.row(key) is none })
 }
 
+// Whether an event's address holds just what that event left there.
+pub spec fn Heaps.reflects(self, run: RunId, event: Event) -> Bool {
+  match event.action {
+    :allocate(address, bytes, site) => {
+      @objects.row((run, address)) is some(object)
+        and object.born == event.uptime
+        and object.bytes == bytes
+        and object.sequence == event.sequence
+        and @sites.row((run, site)) == object.site
+    }
+    :release(address) => @objects.row((run, address)) is none
+    :tick => true
+  }
+}
+
 // Applies an event to a run and its objects, unless the run is already past it.
 pub fn Heaps.record(edit self, edit run: Run, event: Event) {
   spec is_repeat = event.sequence <= old run.last_sequence
@@ -65,22 +80,15 @@ pub fn Heaps.record(edit self, edit run: Run, event: Event) {
   // **Reuse.** An allocation makes a new and certain object, whatever was at its address. A release
   // ends the object there. Neither touches any other.
   claim if succeeds and not is_repeat {
-    match event.action {
-      :allocate(address, bytes, site) => {
-        @objects.differs_only_at(old @objects, (run.id, address))
-          and @objects.row((run.id, address)) is some(object)
-          and object.born == event.uptime
-          and object.bytes == bytes
-          and object.sequence == event.sequence
-          and @sites.row((run.id, site)) == object.site
-          and not run.is_uncertain(object.sequence)
-      }
-      :release(address) => {
-        @objects.differs_only_at(old @objects, (run.id, address))
-          and @objects.row((run.id, address)) is none
-      }
-      :tick => identical(self, old self)
+    @reflects(run.id, event) and not run.is_uncertain(event.sequence) and match event.address() {
+      some(address) => @objects.differs_only_at(old @objects, (run.id, address))
+      none => identical(self, old self)
     }
+  }
+
+  // A site keeps its number, so its objects stay its own.
+  claim every key: (RunId, Site) {
+    (old @sites).row(key) is none or @sites.row(key) == (old @sites).row(key)
   }
 
   // **Gaps.** A gap makes every earlier allocation uncertain, and nothing else changes which are.
@@ -109,7 +117,13 @@ pub fn Heaps.record(edit self, edit run: Run, event: Event) {
   }
 }
 
-fn Heaps.has_room_for(self, run: RunId, action: Action) -> Bool {
+pub fn Heaps.has_room_for(self, run: RunId, action: Action) -> Bool {
+  // Only an allocation that would go over a quota is turned away.
+  claim result
+    == not (action is :allocate(at, _, name)
+      and ((@objects.row((run, at)) is none and @objects.count_in(:under(run)) >= 500_000)
+        or (@sites.row((run, name)) is none and @sites.count_in(:under(run)) >= 10_000)))
+
   :allocate(address, _, site) = action else return true
   (@objects.has((run, address)) or @objects.count_under(run) < max_objects_per_run)
     and (@sites.has((run, site)) or @sites.count_under(run) < max_sites_per_run)

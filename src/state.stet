@@ -151,11 +151,69 @@ pub fn State.record(
   batch: [Event],
   now: Moment,
 ) -> (Run, Rejection?) {
+  // **Restarts.** A run's events are refused, with no effect, just when it's no longer current.
+  claim if (old @runs).row(key)?.id == id {
+    succeeds
+  } else {
+    fails Rejection.ended and identical(self, old self)
+  }
+
+  // **Other runs** are left alone.
+  claim @runs.differs_only_at(old @runs, key) and identical(@postmortems, old @postmortems)
+  claim every other: RunId { other == id or @heaps.agrees_on(old @heaps, other) }
+
+  // **Confirming.** The run that's returned is the one that's saved. It's past every event, unless
+  // one goes back in time or over a quota, and never past the last that was sent.
+  claim if succeeds and (old @runs).row(key) is some(was) {
+    (saved, refusal) = result
+    @runs.row(key) == saved
+      and (saved.id, saved.name, saved.startup, saved.heard_at) == (id, was.name, was.startup, now)
+      and (saved.last_sequence == was.last_sequence
+        or batch.any(event => event.sequence == saved.last_sequence))
+      and if refusal is none {
+        batch.all(event => event.sequence <= saved.last_sequence)
+      } else {
+        any event in batch {
+          event.sequence > saved.last_sequence
+            and (event.uptime < saved.uptime or not @heaps.has_room_for(id, event.action))
+        }
+      }
+  }
+
+  // Each event that it's newly past has taken effect, and a batch that's sent again has none.
+  claim if succeeds and (old @runs).row(key) is some(was) {
+    (every at in 0..batch.size {
+      if batch[at].sequence <= result.0.last_sequence
+          and events.is_last_word(batch, at, was.last_sequence) {
+        @heaps.reflects(id, batch[at])
+      }
+    })
+      and if batch.all(event => event.sequence <= was.last_sequence) {
+        identical(@heaps, old @heaps)
+      }
+  }
+
   var run = @runs.get(key) else fail Rejection.ended
   if run.id != id { fail Rejection.ended }
 
   var rejection: Rejection? = none
-  for event in batch {
+  spec first = run
+  for done, event in batch {
+    invariant rejection is none
+    invariant run.id == id and run.name == first.name and run.startup == first.startup
+    invariant run.last_sequence >= first.last_sequence
+    invariant if run.last_sequence == first.last_sequence {
+      identical(@heaps, old @heaps)
+    } else {
+      any at in 0..done { batch[at].sequence == run.last_sequence }
+    }
+
+    invariant every at in 0..done { batch[at].sequence <= run.last_sequence }
+    invariant every other: RunId { other == id or @heaps.agrees_on(old @heaps, other) }
+    invariant every at in 0..done {
+      if events.is_last_word(batch, at, first.last_sequence) { @heaps.reflects(id, batch[at]) }
+    }
+
     @heaps.record(edit run, event) catch reason {
       rejection = reason
       break
