@@ -32,6 +32,25 @@ pub fn State.new() -> State { State {} }
 pub State is saved_state.Stored {
   fn rules(before: State, after: State, edit _tx: saved_state.Tx) {
     proved require if before.is_valid() { after.is_valid() }
+    proved require if before.is_valid() { after.follows(before) }
+  }
+}
+
+// Each run is either new and empty, under an id that was never used, or goes on from `before`. Then
+// it takes back no event, and only a new one changes its objects or which are uncertain.
+spec fn State.follows(self, before: State) -> Bool {
+  @last_run_id >= before.last_run_id and every key: InstanceKey {
+    match (before.runs.row(key), @runs.row(key)) {
+      (some(was), some(run)) if was.id == run.id => {
+        run.last_sequence > was.last_sequence
+          or (run.last_sequence == was.last_sequence
+            and run.last_lost == was.last_lost
+            and run.uptime == was.uptime
+            and @heaps.agrees_on(before.heaps, run.id))
+      }
+      (_, some(run)) => run.id > before.last_run_id and @heaps.has_nothing_of(run.id)
+      (_, none) => true
+    }
   }
 }
 
@@ -81,6 +100,11 @@ pub fn State.greet(edit self, hello: Hello, now: Moment, min_period: Period) -> 
 
   claim if succeeds and (old self).is_valid() and (old @runs).row(hello.key())?.name != hello.run {
     @heaps.has_nothing_of(result.id) and result.last_sequence == 0
+  }
+
+  // One that gives the same name always resumes its run.
+  claim if (old @runs).row(hello.key()) is some(was) and was.name == hello.run {
+    succeeds and result.id == was.id
   }
 
   claim @runs.differs_only_at(old @runs, hello.key()) and identical(@heaps, old @heaps)
@@ -180,16 +204,32 @@ pub fn State.record(
       }
   }
 
-  // Each event that it's newly past has taken effect, and a batch that's sent again has none.
+  // Each event that it's newly past has taken effect.
   claim if succeeds and (old @runs).row(key) is some(was) {
-    (every at in 0..batch.size {
-      if batch[at].sequence <= result.0.last_sequence
+    every at, event in batch {
+      if event.sequence <= result.0.last_sequence
           and events.is_last_word(batch, at, was.last_sequence) {
-        @heaps.reflects(id, batch[at])
+        @heaps.reflects(id, event)
       }
-    })
-      and if batch.all(event => event.sequence <= was.last_sequence) {
-        identical(@heaps, old @heaps)
+    }
+  }
+
+  // **Repeats.** It never goes back, and a batch that takes it no further has no effect.
+  claim if succeeds
+      and (old @runs).row(key) is some(was)
+      and result.0.last_sequence <= was.last_sequence {
+    result.0 == Run { ..was, heard_at: now } and identical(@heaps, old @heaps)
+  }
+
+  // **Gaps.** If it's past a number that wasn't sent, every earlier allocation is uncertain. If no
+  // number was skipped, the same ones are as before.
+  claim if succeeds and (old @runs).row(key) is some(was) {
+    result.0.last_lost >= was.last_lost
+      and (every lost in was.last_sequence + 1..result.0.last_sequence {
+        batch.any(event => event.sequence == lost) or lost <= result.0.last_lost
+      })
+      and if every at, event in batch { event.sequence == was.last_sequence + at + 1 } {
+        result.0.last_lost == was.last_lost
       }
   }
 
@@ -200,10 +240,19 @@ pub fn State.record(
   spec first = run
   for done, event in batch {
     invariant rejection is none
+    invariant run.last_lost >= first.last_lost
+    invariant every lost in first.last_sequence + 1..run.last_sequence + 1 {
+      batch.any(sent => sent.sequence == lost) or lost <= run.last_lost
+    }
+
+    invariant if every at, sent in batch { sent.sequence == first.last_sequence + at + 1 } {
+      run.last_lost == first.last_lost and run.last_sequence == first.last_sequence + done
+    }
+
     invariant run.id == id and run.name == first.name and run.startup == first.startup
     invariant run.last_sequence >= first.last_sequence
     invariant if run.last_sequence == first.last_sequence {
-      identical(@heaps, old @heaps)
+      identical(@heaps, old @heaps) and run == first
     } else {
       any at in 0..done { batch[at].sequence == run.last_sequence }
     }
