@@ -62,6 +62,14 @@ pub spec fn Heaps.reflects(self, run: RunId, event: Event) -> Bool {
   }
 }
 
+// The object that an event ends, if its lifetime is evidence of a cache: it's known, it began after
+// startup, and it lasted a minute or more. `run` is already past the event.
+spec fn Heaps.expired_by(self, run: Run, event: Event) -> Object? {
+  object = try @objects.row((run.id, try event.address()))
+  is_known = event.action is :release(_) or not run.is_uncertain(object.sequence)
+  if is_known and run.startup < object.born <= event.uptime - 60_000 { object } else { none }
+}
+
 // Applies an event to a run and its objects, unless the run is already past it.
 pub fn Heaps.record(edit self, edit run: Run, event: Event) {
   spec is_repeat = event.sequence <= old run.last_sequence
@@ -98,6 +106,16 @@ pub fn Heaps.record(edit self, edit run: Run, event: Event) {
         run.is_uncertain(allocation) == (follows_gap or (old run).is_uncertain(allocation))
       }
     }
+  }
+
+  // **Caches.** Each expired object counts once, toward its own site, and nothing else does.
+  claim if succeeds and not is_repeat and (old self).expired_by(run, event) is some(object) {
+    key = (run.id, object.site, rounded_age(event.uptime - object.born))
+    @released.differs_only_at(old @released, key)
+      and @released.row(key) is some(total)
+      and total == ((old @released).row(key) else 0) + object.bytes
+  } else {
+    identical(@released, old @released)
   }
 
   // **Other runs** are left alone.
@@ -160,6 +178,8 @@ fn Heaps.note_release(edit self, run: Run, object: Object) {
 
 // Rounds down by less than an eighth, so that a site's releases need few rows.
 fn rounded_age(age: Millis) -> Millis {
+  claim age - age / 8 <= result <= age
+
   var step = 1
   while step * 16 <= age { step *= 2 }
 
