@@ -47,6 +47,16 @@ pub spec fn Heaps.has_nothing_of(self, run: RunId) -> Bool {
     and (every key: (RunId, SiteId, Millis) { key.0 != run or @released.row(key) is none })
 }
 
+// Whether a run's sites each have a number of their own, counting from 0.
+pub spec fn Heaps.numbers_sites(self, run: RunId) -> Bool {
+  every site: Site {
+    if @sites.row((run, site)) is some(id) {
+      0 <= id < @sites.count_in(:under(run))
+        and every other: Site { other == site or @sites.row((run, other)) != id }
+    }
+  }
+}
+
 // Whether an event's address holds just what that event left there.
 pub spec fn Heaps.reflects(self, run: RunId, event: Event) -> Bool {
   match event.action {
@@ -97,6 +107,10 @@ pub fn Heaps.record(edit self, edit run: Run, event: Event) {
   // A site keeps its number, so its objects stay its own.
   claim every key: (RunId, Site) {
     (old @sites).row(key) is none or @sites.row(key) == (old @sites).row(key)
+  }
+
+  claim every id: RunId {
+    if (old self).numbers_sites(id) { @numbers_sites(id) }
   }
 
   // **Gaps.** A gap makes every earlier allocation uncertain, and nothing else changes which are.
@@ -211,6 +225,9 @@ pub fn Heaps.histories(self, run: Run) -> Map<Site, History> {
 // Removes a batch of an ended run's rows, and returns whether it may have more.
 pub fn Heaps.remove_some(edit self, run: RunId) -> Bool {
   claim every other: RunId { other == run or @agrees_on(old self, other) }
+  claim every other: RunId {
+    if other != run and (old self).numbers_sites(other) { @numbers_sites(other) }
+  }
 
   counts = [
     @objects.remove_range(:under(run), rows_per_removal).size,

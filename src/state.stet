@@ -55,7 +55,12 @@ spec fn State.follows(self, before: State) -> Bool {
 }
 
 spec fn State.is_valid(self) -> Bool {
-  @has_distinct_ids() and @uses_only_given_ids() and @sweeps_only_ended_runs()
+  @has_distinct_ids()
+    and @uses_only_given_ids()
+    and @sweeps_only_ended_runs()
+    and every key: InstanceKey {
+      if @runs.row(key) is some(run) { @heaps.numbers_sites(run.id) }
+    }
 }
 
 // No two instances share a run id, so they never share an object.
