@@ -6,6 +6,9 @@ import ./rejection { Rejection }
 import ./runs { Run, RunId }
 import ./trends { Survivor }
 import ./units { Bytes, Millis, Sequence, Site }
+import ./walks
+
+part histories
 
 // These keep one instance from filling the collector.
 const max_objects_per_run = 500_000
@@ -198,28 +201,6 @@ fn rounded_age(age: Millis) -> Millis {
   while step * 16 <= age { step *= 2 }
 
   age - age % step
-}
-
-// Returns the history of every site that the run has reported.
-pub fn Heaps.histories(self, run: Run) -> Map<Site, History> {
-  empty = History { startup: run.startup, uptime: run.uptime }
-  var by_id = List.filled(@sites.count_under(run.id), empty)
-  for row in @objects.all().under(run.id) {
-    Object { site, bytes, born, sequence } = row.value()
-    by_id[site].survivors.push(Survivor { born, bytes, is_uncertain: run.is_uncertain(sequence) })
-  }
-
-  for row in @released.all().under(run.id) {
-    (_, site, age) = row.key()
-    by_id[site].released.push(Released { age, bytes: row.value() })
-  }
-
-  var by_name = Map<Site, History>()
-  for row in @sites.all().under(run.id) {
-    by_name[row.key().1] = replace(edit by_id[row.value()], empty)
-  }
-
-  by_name
 }
 
 // Removes a batch of an ended run's rows, and returns whether it may have more.

@@ -1,0 +1,133 @@
+// Gathers a run's objects and releases by site, to be judged.
+part of heaps
+
+type ObjectRow = ((RunId, u64), Object)
+type ReleasedRow = ((RunId, SiteId, Millis), i128)
+
+spec fn Heaps.objects_of(self, run: RunId) -> [ObjectRow] {
+  claim walks.is_in_order(result)
+  claim every row: ObjectRow {
+    result.has(row) == (row.0.0 == run and @objects.row(row.0) == row.1)
+  }
+
+  @objects.entries().filter(((key, _)) => key.0 == run)
+}
+
+spec fn Heaps.releases_of(self, run: RunId) -> [ReleasedRow] {
+  claim walks.is_in_order(result)
+  claim every row: ReleasedRow {
+    result.has(row) == (row.0.0 == run and @released.row(row.0) == row.1)
+  }
+
+  @released.entries().filter(((key, _)) => key.0 == run)
+}
+
+spec fn survivors_in(rows: [ObjectRow], run: Run, site: SiteId) -> [Survivor] {
+  rows.filter(((_, object)) => object.site == site).map(((_, object)) => Survivor {
+    born: object.born,
+    bytes: object.bytes,
+    is_uncertain: object.sequence < run.last_lost,
+  })
+}
+
+spec fn are_releases_in(released: [Released], rows: [ReleasedRow], site: SiteId) -> Bool {
+  released.map(each => (each.age, i128(each.bytes)))
+    == rows.filter(((key, _)) => key.1 == site).map(((key, bytes)) => (key.2, bytes))
+}
+
+// Whether `history` has each of the site's objects and releases once, and nothing else.
+pub spec fn Heaps.has_history(self, run: Run, site: SiteId, history: History) -> Bool {
+  history.startup == run.startup
+    and history.uptime == run.uptime
+    and history.survivors == survivors_in(@objects_of(run.id), run, site)
+    and are_releases_in(history.released, @releases_of(run.id), site)
+}
+
+// Returns the history of every site that the run has reported.
+pub fn Heaps.histories(self, run: Run) -> Map<Site, History> {
+  claim every name: Site { result.has(name) == (@sites.row((run.id, name)) is not none) }
+  claim if @numbers_sites(run.id) {
+    every name: Site {
+      if @sites.row((run.id, name)) is some(id) {
+        result.get(name) is some(history) and @has_history(run, id, history)
+      }
+    }
+  }
+
+  empty = History { startup: run.startup, uptime: run.uptime }
+  var by_id = List.filled(@sites.count_under(run.id), empty)
+  @add_survivors(run, edit by_id)
+  @add_releases(run.id, edit by_id)
+  spec full = by_id
+  prove every id, history in full { @has_history(run, id, history) }
+
+  var by_name = Map<Site, History>()
+  for row in @sites.all().under(run.id) {
+    invariant every name: Site {
+      by_name.has(name)
+        == (@sites.row((run.id, name)) is not none
+          and _rest.rows_left().get((run.id, name)) is none)
+    }
+
+    invariant if @numbers_sites(run.id) {
+      every name: Site {
+        if @sites.row((run.id, name)) is some(id) {
+          identical(by_name.get(name) else by_id[id], full[id])
+        }
+      }
+    }
+
+    by_name[row.key().1] = replace(edit by_id[row.value()], empty)
+  }
+
+  by_name
+}
+
+fn Heaps.add_survivors(self, run: Run, edit by_id: List<History>) {
+  claim by_id.size == (old by_id).size
+  claim every id, was in old by_id {
+    by_id[id] == History { ..was, survivors: by_id[id].survivors }
+      and by_id[id].survivors == was.survivors + survivors_in(@objects_of(run.id), run, id)
+  }
+
+  spec var seen: List<ObjectRow> = []
+  for row in @objects.all().under(run.id) {
+    invariant walks.is_partway(@objects_of(run.id), seen, _rest.rows_left())
+    invariant every id, was in old by_id {
+      by_id[id] == History { ..was, survivors: by_id[id].survivors }
+        and by_id[id].survivors == was.survivors + survivors_in(seen, run, id)
+    }
+
+    spec seen += [(row.key(), row.value())]
+    prove @objects_of(run.id).has((row.key(), row.value()))
+    Object { site, bytes, born, sequence } = row.value()
+    by_id[site].survivors.push(Survivor { born, bytes, is_uncertain: run.is_uncertain(sequence) })
+  }
+
+  proof same_members_sorted(seen, @objects_of(run.id), (a, b) => a.0 < b.0)
+}
+
+fn Heaps.add_releases(self, run: RunId, edit by_id: List<History>) {
+  proved require by_id.all(history => history.released.is_empty())
+  claim by_id.size == (old by_id).size
+  claim every id, was in old by_id {
+    by_id[id] == History { ..was, released: by_id[id].released }
+      and are_releases_in(by_id[id].released, @releases_of(run), id)
+  }
+
+  spec var seen: List<ReleasedRow> = []
+  for row in @released.all().under(run) {
+    invariant walks.is_partway(@releases_of(run), seen, _rest.rows_left())
+    invariant every id, was in old by_id {
+      by_id[id] == History { ..was, released: by_id[id].released }
+        and are_releases_in(by_id[id].released, seen, id)
+    }
+
+    spec seen += [(row.key(), row.value())]
+    prove @releases_of(run).has((row.key(), row.value()))
+    (_, site, age) = row.key()
+    by_id[site].released.push(Released { age, bytes: row.value() })
+  }
+
+  proof same_members_sorted(seen, @releases_of(run), (a, b) => a.0 < b.0)
+}
