@@ -8,6 +8,19 @@ pub data Postmortem { instance: Name, run: Run, suspects: List<Suspect> }
 
 // Returns the suspects among a run's sites, worst first.
 pub fn suspects_in(histories: Map<Site, History>, min_period: Period) -> List<Suspect> {
+  // Each has the finding that its site had, and none is left out.
+  claim every each in result {
+    each.finding.verdict.is_suspect
+      and histories.get(each.site) is some(history)
+      and each.finding == findings.examine(history, min_period)
+  }
+
+  claim every site, history in histories {
+    if findings.examine(history, min_period).verdict.is_suspect {
+      result.any(each => each.site == site)
+    }
+  }
+
   var suspects = List<Suspect>()
   for site, history in histories {
     finding = findings.examine(history, min_period)

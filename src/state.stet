@@ -3,7 +3,7 @@ import server/saved_state
 import server/store
 import ./events { Event }
 import ./heaps { Heaps }
-import ./postmortems { Postmortem }
+import ./postmortems { Postmortem, Suspect }
 import ./rejection { Rejection }
 import ./runs { Hello, InstanceKey, Run, RunId }
 import ./units { Name, Period }
@@ -33,6 +33,13 @@ pub State is saved_state.Stored {
   fn rules(before: State, after: State, edit _tx: saved_state.Tx) {
     proved require if before.is_valid() { after.is_valid() }
     proved require if before.is_valid() { after.follows(before) }
+
+    // A saved postmortem is never judged again.
+    proved require every key: PostmortemKey {
+      if before.postmortems.row(key) is some(was) and after.postmortems.row(key) is some(kept) {
+        kept == was
+      }
+    }
   }
 }
 
@@ -107,6 +114,16 @@ pub fn State.greet(edit self, hello: Hello, now: Moment, min_period: Period) -> 
     @heaps.has_nothing_of(result.id) and result.last_sequence == 0
   }
 
+  // The run that it replaces leaves its suspects in a postmortem.
+  claim if succeeds and (old @runs).row(hello.key()) is some(was) and was.name != hello.run {
+    @has_postmortem(
+      hello.key(),
+      was,
+      now,
+      postmortems.suspects_in((old @heaps).histories(was), min_period),
+    )
+  }
+
   // One that gives the same name always resumes its run.
   claim if (old @runs).row(hello.key()) is some(was) and was.name == hello.run {
     succeeds and result.id == was.id
@@ -146,6 +163,13 @@ fn State.begin_run(edit self, hello: Hello, now: Moment, take earlier_names: Lis
 }
 
 fn State.end_run(edit self, key: InstanceKey, run: Run, now: Moment, min_period: Period) {
+  claim @has_postmortem(
+    key,
+    run,
+    now,
+    postmortems.suspects_in((old @heaps).histories(run), min_period),
+  )
+
   (service, instance) = key
   suspects = postmortems.suspects_in(@heaps.histories(run), min_period)
   if not suspects.is_empty() {
@@ -156,6 +180,21 @@ fn State.end_run(edit self, key: InstanceKey, run: Run, now: Moment, min_period:
   @unswept.insert(run.id, now)
 }
 
+// Whether the suspects of a run that ended at `now` are saved, if it had any.
+spec fn State.has_postmortem(
+  self,
+  key: InstanceKey,
+  run: Run,
+  now: Moment,
+  suspects: [Suspect],
+) -> Bool {
+  suspects.is_empty()
+    or (@postmortems.row((key.0, now, run.id)) is some(saved)
+      and saved.instance == key.1
+      and saved.run == run
+      and saved.suspects == suspects)
+}
+
 // Ends an instance's run, unless it has been heard from since `heard_at`.
 pub fn State.end_if_silent(
   edit self,
@@ -164,6 +203,19 @@ pub fn State.end_if_silent(
   now: Moment,
   min_period: Period,
 ) {
+  claim if (old @runs).row(key) is some(was) and was.heard_at == heard_at {
+    @runs.row(key) is none
+      and @runs.differs_only_at(old @runs, key)
+      and @has_postmortem(
+        key,
+        was,
+        now,
+        postmortems.suspects_in((old @heaps).histories(was), min_period),
+      )
+  } else {
+    identical(self, old self)
+  }
+
   if @runs.get(key) is some(run) and run.heard_at == heard_at {
     @end_run(key, run, now, min_period)
   }
