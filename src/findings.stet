@@ -16,6 +16,7 @@ pub table Verdict | is_suspect: Bool {
 }
 
 claim every verdict: Verdict { verdict.is_suspect == (verdict is :leak | :uncertain) }
+claim Int(Verdict.leak) == 0 and Int(Verdict.uncertain) == 1
 
 // The total of a site's objects that were released at about one age.
 pub data Released { age: Millis, bytes: TotalBytes }

@@ -5,6 +5,9 @@ import ./rejection { Rejection }
 import ./runs { InstanceKey, Run }
 import ./state { State }
 import ./units { Name, Period, Site }
+import ./walks
+
+part ranking
 
 pub fn answer(state: State, query: Query, min_period: Period) -> List<Text> {
   match query {
@@ -21,9 +24,29 @@ pub fn answer(state: State, query: Query, min_period: Period) -> List<Text> {
 
 // A misspelled service is refused, since an empty report would say that it has no leaks.
 fn runs_of(state: State, service: Name) -> List<(InstanceKey, Run)> {
+  claim succeeds == any instance: Name { state.runs.row((service, instance)) is not none }
+  claim if succeeds {
+    walks.is_in_order(result)
+      and (every (key, run) in result { key.0 == service and state.runs.row(key) == run })
+      and every instance: Name {
+        state.runs.row((service, instance)) is none or result.any(each => each.0.1 == instance)
+      }
+  }
+
   found = state.runs.all().under(service).to_list()
   if found.is_empty() { fail Rejection.missing }
   found
+}
+
+// Returns none if the run has never reported the site.
+fn finding_in(state: State, run: Run, site: Site, min_period: Period) -> Finding? {
+  claim match state.heaps.histories(run).get(site) {
+    some(history) => result == findings.examine(history, min_period)
+    none => result is none
+  }
+
+  histories = state.heaps.histories(run)
+  findings.examine(try histories.get(site), min_period)
 }
 
 fn instance_line(key: InstanceKey, run: Run) -> Text {
@@ -34,62 +57,13 @@ fn run_fields(run: Run) -> Text {
   "run={run.name} uptime_ms={run.uptime} gaps={run.gaps} heard={run.heard_at}"
 }
 
-// ## Ranking
-
-// One site, across the instances of a service.
-data Summary {
-  site: Site,
-  verdict: Verdict = :clear,  // The most worrying.
-  growth_per_day: i128 = 0,   // The fastest with that verdict, since that instance runs out first.
-  agreeing: Int = 0,          // How many instances have that verdict.
-  instances: Int = 0,
-  live_bytes: i128 = 0,
-  uncertain_bytes: i128 = 0,
-}
-
-fn Summary.add(edit self, finding: Finding) {
-  if Int(finding.verdict) < Int(@verdict) {
-    @verdict = finding.verdict
-    @growth_per_day = 0
-    @agreeing = 0
-  }
-
-  if finding.verdict == @verdict {
-    @growth_per_day = max(@growth_per_day, finding.growth_per_day())
-    @agreeing += 1
-  }
-
-  @instances += 1
-  @live_bytes += finding.live_bytes
-  @uncertain_bytes += finding.uncertain_bytes
-}
-
-fn Summary.line(self) -> Text {
-  "verdict={@verdict.name} growth_per_day={@growth_per_day} instances={@agreeing}/{@instances}"
-    + " live={@live_bytes} uncertain={@uncertain_bytes} site={@site}"
-}
-
-fn ranked_sites(state: State, service: Name, min_period: Period) -> List<Summary> {
-  var summaries = Map<Site, Summary>()
-  for (_, run) in runs_of(state, service) {
-    for site, history in state.heaps.histories(run) {
-      summaries.get_or_insert(site, Summary { site }).add(findings.examine(history, min_period))
-    }
-  }
-
-  summaries.values().sorted_by(each => {
-    (Int(each.verdict), -each.growth_per_day, -each.live_bytes, each.site[..])
-  })
-}
-
 // ## Evidence
 
 fn evidence(state: State, service: Name, site: Site, min_period: Period) -> List<Text> {
   var lines = List<Text>()
   for ((_, instance), run) in runs_of(state, service) {
-    histories = state.heaps.histories(run)
-    history = histories.get(site) else continue
-    lines.push(evidence_line(instance, run, findings.examine(history, min_period)))
+    finding = finding_in(state, run, site, min_period) else continue
+    lines.push(evidence_line(instance, run, finding))
   }
 
   if lines.is_empty() { fail Rejection.missing }

@@ -1,0 +1,168 @@
+// Sums up each site across a service's instances, and ranks the sites.
+part of reports
+
+// One site, across the instances of a service.
+data Summary {
+  site: Site,
+  verdict: Verdict = :clear,  // The most worrying.
+  growth_per_day: i128 = 0,   // The fastest with that verdict, since that instance runs out first.
+  agreeing: Int = 0,          // How many instances have that verdict.
+  instances: Int = 0,
+  live_bytes: i128 = 0,
+  uncertain_bytes: i128 = 0,
+}
+
+// Whether it has the worst of these verdicts, the fastest growth with that verdict, and the totals.
+spec fn Summary.sums_up(self, found: [Finding]) -> Bool {
+  opaque
+  found.all(each => Int(@verdict) <= Int(each.verdict))
+    and found.all(each => each.verdict != @verdict or each.growth_per_day() <= @growth_per_day)
+    and (@verdict is :clear or @agreeing > 0)
+    and (@growth_per_day == 0
+      or found.any(each => each.verdict == @verdict and each.growth_per_day() == @growth_per_day))
+    and @agreeing == found.count(each => each.verdict == @verdict)
+    and @instances == found.size
+    and @live_bytes == found.sum(each => each.live_bytes)
+    and @uncertain_bytes == found.sum(each => each.uncertain_bytes)
+}
+
+fn Summary.add(edit self, finding: Finding) {
+  claim @site == old @site
+  claim every found: List<Finding> {
+    if (old self).sums_up(found) { @sums_up(found + [finding]) }
+  }
+
+  if Int(finding.verdict) < Int(@verdict) {
+    @verdict = finding.verdict
+    @growth_per_day = 0
+    @agreeing = 0
+  }
+
+  if finding.verdict == @verdict {
+    @growth_per_day = max(@growth_per_day, finding.growth_per_day())
+    @agreeing += 1
+  }
+
+  @instances += 1
+  @live_bytes += finding.live_bytes
+  @uncertain_bytes += finding.uncertain_bytes
+}
+
+fn Summary.line(self) -> Text {
+  "verdict={@verdict.name} growth_per_day={@growth_per_day} instances={@agreeing}/{@instances}"
+    + " live={@live_bytes} uncertain={@uncertain_bytes} site={@site}"
+}
+
+// What each of these runs has found of a site.
+spec fn findings_on(
+  state: State,
+  instances: [(InstanceKey, Run)],
+  site: Site,
+  min_period: Period,
+) -> [Finding] {
+  claim result.size <= instances.size
+
+  (_, run) = instances.last() else return []
+  earlier = findings_on(state, instances[..instances.size - 1], site, min_period)
+  if finding_in(state, run, site, min_period) is some(finding) {
+    earlier + [finding]
+  } else {
+    earlier
+  }
+}
+
+fn summarize(
+  state: State,
+  instances: [(InstanceKey, Run)],
+  min_period: Period,
+) -> Map<Site, Summary> {
+  claim every site: Site {
+    is_summed_up(result, site, findings_on(state, instances, site, min_period))
+  }
+
+  var summaries = Map<Site, Summary>()
+  for done, (_, run) in instances {
+    invariant every site: Site {
+      is_summed_up(summaries, site, findings_on(state, instances[..done], site, min_period))
+    }
+
+    add_run(edit summaries, state, run, min_period)
+  }
+
+  summaries
+}
+
+spec fn is_summed_up(summaries: Map<Site, Summary>, site: Site, found: [Finding]) -> Bool {
+  summary = summaries.get(site) else return found.is_empty()
+  summary.site == site and summary.sums_up(found) and not found.is_empty()
+}
+
+fn add_run(edit summaries: Map<Site, Summary>, state: State, run: Run, min_period: Period) {
+  claim every site: Site {
+    every found: List<Finding> {
+      if is_summed_up(old summaries, site, found) {
+        match finding_in(state, run, site, min_period) {
+          some(finding) => is_summed_up(summaries, site, found + [finding])
+          none => is_summed_up(summaries, site, found)
+        }
+      }
+    }
+  }
+
+  histories = state.heaps.histories(run)
+  for site, history in histories {
+    invariant every name: Site {
+      if histories.get(name) is some(known) and not _rest.has(name) {
+        findings.examine(known, min_period) returns _ and every found: List<Finding> {
+          if is_summed_up(old summaries, name, found) {
+            is_summed_up(summaries, name, found + [findings.examine(known, min_period)])
+          }
+        }
+      } else {
+        summaries.get(name) == (old summaries).get(name)
+      }
+    }
+
+    summaries.get_or_insert(site, Summary { site }).add(findings.examine(history, min_period))
+  }
+}
+
+fn ranked_sites(state: State, service: Name, min_period: Period) -> List<Summary> {
+  // **Verdicts.** Just the sites that the instances have reported are listed, with what they found.
+  claim succeeds == (runs_of(state, service) succeeds)
+  claim if succeeds {
+    instances = runs_of(state, service)
+    is_ranked(result)
+      and (every summary in result {
+        summary.sums_up(findings_on(state, instances, summary.site, min_period))
+      })
+      and every site: Site {
+        result.any(each => each.site == site)
+          == not findings_on(state, instances, site, min_period).is_empty()
+      }
+  }
+
+  summaries = summarize(state, runs_of(state, service), min_period)
+  prove every site, summary in summaries { summary.site == site }
+  ranked(summaries)
+}
+
+// **Ranking.** The most worrying verdict comes first, and then the fastest growth.
+spec fn is_ranked(summaries: [Summary]) -> Bool {
+  every at in 1..summaries.size {
+    (above, below) = (summaries[at - 1], summaries[at])
+    Int(above.verdict) < Int(below.verdict)
+      or (above.verdict == below.verdict and above.growth_per_day >= below.growth_per_day)
+  }
+}
+
+fn ranked(summaries: Map<Site, Summary>) -> List<Summary> {
+  proved require every site, summary in summaries { summary.site == site }
+  claim is_ranked(result) and result.size == summaries.size
+  claim every summary in result { summaries.get(summary.site) == summary }
+  claim every site: Site { summaries.has(site) == result.any(each => each.site == site) }
+
+  summaries.values().sorted_by(each => {
+    (Int(each.verdict), -each.growth_per_day, -each.live_bytes, each.site[..])
+  })
+}
