@@ -1,15 +1,24 @@
 // The reports that developers read. Each is a list of lines, made of `name=value` fields.
 import ./findings { Finding, Verdict }
+import ./postmortems { Postmortem, Suspect }
 import ./protocol { Query }
 import ./rejection { Rejection }
 import ./runs { InstanceKey, Run }
-import ./state { State }
+import ./state { PostmortemKey, State }
 import ./units { Name, Period, Site }
 import ./walks
 
 part ranking
 
 pub fn answer(state: State, query: Query, min_period: Period) -> List<Text> {
+  // SUSPECTS lists every leak and uncertain site, and no other.
+  claim if succeeds and query is :suspects(name) {
+    result
+      == ranked_sites(state, name, min_period)
+        .filter(each => each.verdict is :leak | :uncertain)
+        .map(summary => summary.line())
+  }
+
   match query {
     :instances => state.runs.all().to_list().map(((key, run)) => instance_line(key, run))
     :sites(service) => ranked_sites(state, service, min_period).map(summary => summary.line())
@@ -60,8 +69,26 @@ fn run_fields(run: Run) -> Text {
 // ## Evidence
 
 fn evidence(state: State, service: Name, site: Site, min_period: Period) -> List<Text> {
+  // Each instance that has reported the site gets one line, with its own finding.
+  claim if succeeds {
+    asked = runs_of(state, service)
+    result.size == findings_on(state, asked, site, min_period).size and every (key, run) in asked {
+      if finding_in(state, run, site, min_period) is some(found) {
+        result.has(evidence_line(key.1, run, found))
+      }
+    }
+  }
+
+  instances = runs_of(state, service)
   var lines = List<Text>()
-  for ((_, instance), run) in runs_of(state, service) {
+  for done, ((_, instance), run) in instances {
+    invariant lines.size == findings_on(state, instances[..done], site, min_period).size
+    invariant every (key, earlier) in instances[..done] {
+      if finding_in(state, earlier, site, min_period) is some(found) {
+        lines.has(evidence_line(key.1, earlier, found))
+      }
+    }
+
     finding = finding_in(state, run, site, min_period) else continue
     lines.push(evidence_line(instance, run, finding))
   }
@@ -85,14 +112,31 @@ fn evidence_line(instance: Name, run: Run, finding: Finding) -> Text {
 
 // The suspects of the runs that have ended, latest run first.
 fn postmortem(state: State, service: Name) -> List<Text> {
+  // Each suspect that was saved is shown, with the finding that was saved.
+  claim every key: PostmortemKey {
+    if key.0 == service and state.postmortems.row(key) is some(saved) {
+      every suspect in saved.suspects { succeeds and result.has(postmortem_line(saved, suspect)) }
+    }
+  }
+
   var lines = List<Text>()
   for row in state.postmortems.all().under(service).reversed() {
-    ended = row.value()
-    for suspect in ended.suspects {
-      lines.push("{evidence_line(ended.instance, ended.run, suspect.finding)} site={suspect.site}")
+    invariant every key: PostmortemKey {
+      if key.0 == service
+          and state.postmortems.row(key) is some(saved)
+          and _rest.rows_left().get(key) is none {
+        every suspect in saved.suspects { lines.has(postmortem_line(saved, suspect)) }
+      }
     }
+
+    ended = row.value()
+    lines.append(ended.suspects.map(suspect => postmortem_line(ended, suspect)))
   }
 
   if lines.is_empty() and state.runs.count_under(service) == 0 { fail Rejection.missing }
   lines
+}
+
+fn postmortem_line(ended: Postmortem, suspect: Suspect) -> Text {
+  "{evidence_line(ended.instance, ended.run, suspect.finding)} site={suspect.site}"
 }
