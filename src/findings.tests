@@ -59,6 +59,11 @@ test "a trickle before a leak began doesn't water down its growth" {
   expect 143_000 < finding_at(14 * day, survivors).growth_per_day() < 145_000
 }
 
+test "a site with lulls in every stretch is shown from its oldest survivor" {
+  found = finding_at(hour + 9 * day, daily([1, 0, 0, 0, 0, 2]))
+  expect found.trend == Trend { start: hour, period: day, left: [1, 0, 0, 0, 0, 2, 0, 0] }
+}
+
 type PeriodHours = Int where 24 <= it <= 100
 
 // Each of `earlier` is an object from somewhere in the older four periods.

@@ -24,6 +24,11 @@ pub fn ask(state: State, line: Str) -> List<Text> {
   reports.answer(state, query, hour)
 }
 
+// A report's line, with only the fields that have these names.
+pub fn fields(line: Str, names: [Str]) -> Text {
+  line.words().filter(field => names.has(field.cut('=').0)).join(" ")
+}
+
 // The first ten hours of a run, in which each site leaks so many bytes an hour.
 pub fn hourly_leaks(sites: [(Str, Int)]) -> List<Text> {
   var lines = List<Text>()

@@ -1,5 +1,5 @@
 import random
-import ./helpers { ask, hour, hourly_leaks, send, web_1, web_2 }
+import ./helpers { ask, fields, hour, hourly_leaks, send, web_1, web_2 }
 import ./runs { Hello }
 
 test "leaks are ranked by their growth, ahead of any uncertain suspect" {
@@ -95,6 +95,28 @@ test "after a restart, the run's suspects are only in the postmortem" {
   expect ask(state, "SITES shop") == []
   expect ask(state, "POSTMORTEM shop") == evidence
   expect ask(state, "POSTMORTEM sho") fails :missing
+}
+
+test "a postmortem has the latest run first, and its leaks ahead of its uncertain sites" {
+  var state = State()
+  send(edit state, web_1, hourly_leaks([("earlier", 1)]))
+
+  // Both sites leak after a gap, but "maybe" is too young to judge without what came before it.
+  second = Hello { ..web_1, run: "second" }
+  send(edit state, second, ["ALLOC 1 {hour} 1 900 1 maybe", "ALLOC 3 {hour} 3 1 1 drip"])
+  send(edit state, second, List.filled_by(18, i => {
+    "ALLOC {i + 4} {(i / 2 + 2) * hour} {i + 4} {["900 1 maybe", "1 1 drip"][i % 2]}"
+  }))
+
+  send(edit state, Hello { ..web_1, run: "third" }, [])
+  expect ask(state, "POSTMORTEM shop").map(line => fields(line, ["verdict", "site"]))
+    == ["verdict=leak site=drip", "verdict=uncertain site=maybe", "verdict=leak site=earlier"]
+}
+
+test "sites with the same verdict and growth go by how much they hold" {
+  var state = State()
+  send(edit state, web_1, ["ALLOC 1 1 a 8 1 a", "ALLOC 2 1 b 9 1 b"])
+  expect ask(state, "SITES shop").map(line => fields(line, ["site"])) == ["site=b", "site=a"]
 }
 
 // ## A leak that slows down

@@ -1,4 +1,4 @@
-import ./helpers { hour, now, send, web_1, web_2 }
+import ./helpers { ask, fields, hour, now, send, web_1, web_2 }
 
 // Each live object of an instance as BYTES@BORN, in order of address, with a ? if it's uncertain.
 fn State.alive(self, hello: Hello) -> List<Text> {
@@ -93,14 +93,17 @@ test "a run that speaks just before it would be ended for silence is spared" {
 }
 
 type Slot = Int where 0 <= it <= 2
-type Step = allocate(Slot, u8) | release(Slot) | lose_event | resend_all | restart | sweep
+type Place = cart | cache
+type Step = allocate(Slot, u8, Place) | release(Slot) | lose_event | resend_all | restart | sweep
 
-data ModelObject { bytes: Int, born: Int, is_uncertain: Bool = false }
+data ModelObject { place: Place, bytes: Int, born: Int, is_uncertain: Bool = false }
 
 // One instance, in the words of SPEC.md. Its clock goes up by one with each event.
 type Model {
   restarts: Int = 0,
   clock: Int = 0,
+  gaps: Int = 0,
+  places: List<Place> = [],
   sent: List<Text> = [],
   slots: List<ModelObject?> = [none, none, none],
 }
@@ -108,9 +111,10 @@ type Model {
 // Returns the lines that the instance sends in this step.
 fn Model.take_step(edit self, step: Step) -> List<Text> {
   match step {
-    :allocate(slot, bytes) => {
-      @slots[slot] = ModelObject { bytes, born: @clock + 1 }
-      [@emit("ALLOC", "{slot} {bytes} 1 x")]
+    :allocate(slot, bytes, place) => {
+      @places.push_unique(place)
+      @slots[slot] = ModelObject { place, bytes, born: @clock + 1 }
+      [@emit("ALLOC", "{slot} {bytes} 1 {place.name}")]
     }
     :release(slot) => {
       @slots[slot] = none
@@ -118,6 +122,7 @@ fn Model.take_step(edit self, step: Step) -> List<Text> {
     }
     :lose_event => {
       @clock += 1
+      @gaps += 1
       for edit slot in @slots {
         if edit slot is some(object) { object.is_uncertain = true }
       }
@@ -147,14 +152,52 @@ fn Model.alive(self) -> List<Text> {
   })
 }
 
-test "two instances' live objects agree with a plain model" (steps: List<(Bool, Step)>) {
+const model_startup = 2
+
+fn Model.bytes_at(self, place: Place, is_counted: fn(ModelObject) -> Bool) -> Int {
+  @slots.sum(slot => if slot is some(object) and object.place == place and is_counted(object) {
+    object.bytes
+  } else {
+    0
+  })
+}
+
+fn Model.evidence(self, place: Place) -> Text {
+  "samples={@slots.count(slot => slot?.place == place)} live={@bytes_at(place, _ => true)}"
+    + " uncertain={@bytes_at(place, object => object.is_uncertain)}"
+    + " startup={@bytes_at(place, object => object.born <= model_startup)} gaps={@gaps}"
+}
+
+fn expect_reports_on(place: Place, state: State, models: [Model]) {
+  reporting = models.filter(model => model.places.has(place))
+  listed = ask(state, "SITES shop").filter(line => line.ends_with(" site={place.name}"))
+  if reporting.is_empty() {
+    expect listed == []
+    return
+  }
+
+  live = reporting.sum(model => model.bytes_at(place, _ => true))
+  uncertain = reporting.sum(model => model.bytes_at(place, object => object.is_uncertain))
+  expect listed.map(line => fields(line, ["live", "uncertain"]))
+    == ["live={live} uncertain={uncertain}"]
+
+  evidence = ask(state, "EVIDENCE shop {place.name}")
+  expect evidence.map(line => fields(line, ["samples", "live", "uncertain", "startup", "gaps"]))
+    == reporting.map(model => model.evidence(place))
+}
+
+test "two instances' live objects and reports agree with a plain model" (
+  steps: List<(Bool, Step)>,
+) {
   hellos = [web_1, web_2]
   var state = State(), models = [Model {}, Model {}]
   for (is_first, step) in steps {
     actor = if is_first { 0 } else { 1 }
     lines = models[actor].take_step(step)
-    send(edit state, Hello { ..hellos[actor], run: "run-{models[actor].restarts}" }, lines)
+    hello = Hello { ..hellos[actor], run: "run-{models[actor].restarts}", startup: model_startup }
+    send(edit state, hello, lines)
     if step is :sweep { state.remove_some_ended_objects() }
     for i in 0..2 { expect state.alive(hellos[i]) == models[i].alive() }
+    for place in Place.all { expect_reports_on(place, state, models) }
   }
 }
