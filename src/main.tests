@@ -3,7 +3,7 @@ import tasks
 import server/scenarios {
   checkpoint, move_clock, power_loss, send_sigterm, start, wait, write_bytes,
 }
-import ./helpers { hourly_leaks }
+import ./helpers { fields, hourly_leaks }
 
 with scenarios
 
@@ -37,6 +37,37 @@ test "a longer --period asks for more evidence" {
   scenarios.run(main, settings: ["--listen", "127.0.0.1:8090", "--period", "2h"], () => {
     _ = send("web-1", leaking_run("web-1"))
     expect send("dev", "SITES shop").starts_with("OK 1\nverdict=young")
+  })
+}
+
+test "a HELLO says how long startup lasts, and a later one may correct that" {
+  with_server(() => {
+    _ = send("web-1", leaking_run("web-1"))
+    for (startup, expected) in [
+      (36_000_000, "verdict=startup startup=50"),
+      (35_999_999, "verdict=young startup=45"),
+      (3_599_999, "verdict=leak startup=0"),
+    ] {
+      expect send("web-1", "HELLO shop web-1 first {startup}") == "OK next=12"
+      expect fields(send("dev", "EVIDENCE shop cart.c:9"), ["verdict", "startup"]) == expected
+    }
+  })
+}
+
+test "events are saved without a TICK, before a pause, a report or another HELLO" {
+  with_server(() => {
+    _ = send("web", "HELLO shop web-1 first 0\nALLOC 1 5 a 1 1 cart.c:9")
+    expect fields(send("dev", "SITES shop"), ["live"]) == "live=1"
+    expect fields(send("web", "ALLOC 2 5 b 1 1 cart.c:9\nSITES shop"), ["live"]) == "live=2"
+    expect send("web", "ALLOC 3 5 c 1 1 cart.c:9\nHELLO shop web-2 first 0") == "OK next=1"
+    expect fields(send("dev", "SITES shop"), ["live"]) == "live=3"
+  })
+}
+
+test "a line may have 2,048 bytes" {
+  with_server(() => {
+    expect send("dev", "INSTANCES".pad_end(2_048)) == "OK 0"
+    expect send("dev", "INSTANCES".pad_end(2_049)).starts_with("ERR invalid")
   })
 }
 
@@ -101,9 +132,22 @@ test "a run ends after a day of silence, and leaves a postmortem" {
     expect send("dev", "POSTMORTEM shop").starts_with("OK 1\ninstance=quiet verdict=leak")
     expect send("quiet again", "HELLO shop quiet first 0") == "OK next=1"
 
-    move_clock(24h * 91)
+    move_clock(24h * 89)
+    wait(2m)
+    expect send("dev", "POSTMORTEM shop").starts_with("OK 1\n")
+    move_clock(24h)
     wait(2m)
     expect send("dev", "POSTMORTEM shop") == "OK 0"
+  })
+}
+
+test "a run is ended only once it has been silent for all of --forget-after" {
+  scenarios.run(main, settings: ["--listen", "127.0.0.1:8090", "--forget-after", "1h"], () => {
+    _ = send("web-1", "HELLO shop web-1 first 0")
+    wait(59m, jumps: 59)
+    expect send("dev", "INSTANCES").starts_with("OK 1\n")
+    wait(3m)
+    expect send("dev", "INSTANCES") == "OK 0"
   })
 }
 

@@ -32,6 +32,12 @@ test "a field that's malformed or out of range is refused" {
   }
 }
 
+test "a name may have 255 bytes, and a site 1,024" {
+  (start, limit) = each(("SITES", 255), ("ALLOC 1 0 a 8 1", 1_024))
+  expect parse("{start} {"x".repeat(limit)}") succeeds
+  expect parse("{start} {"x".repeat(limit + 1)}") fails :invalid
+}
+
 test "no line makes the parser panic" (rest: List<u8>) {
   _ = parse(concat([each("", "HELLO a b c ", "FREE 1 1 ", "ALLOC 1 1 a 1 1 "), rest])) catch _ {
     return

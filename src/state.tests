@@ -73,6 +73,28 @@ test "a run that was replaced can't come back and end its successor" {
   expect state.greet(Hello { ..web_1, run: each("first", "second") }, now, hour) fails :ended
 }
 
+test "an instance's last 16 replaced runs are refused, and no earlier one" {
+  var state = State()
+  for i in 0..=17 {
+    _ = state.greet(Hello { ..web_1, run: "run-{i}" }, now, hour)
+  }
+
+  for i in 1..=16 {
+    expect state.greet(Hello { ..web_1, run: "run-{i}" }, now, hour) fails :ended
+  }
+
+  expect state.greet(Hello { ..web_1, run: "run-0" }, now, hour).name == "run-0"
+}
+
+test "sweeping removes a run that has more sites and releases than objects" {
+  var state = State()
+  send(edit state, web_1, List.filled_by(6_000, i => "ALLOC {i + 1} {i * hour} a 8 1 site-{i}"))
+  send(edit state, Hello { ..web_1, run: "second" }, [])
+  while state.has_ended_objects() { state.remove_some_ended_objects() }
+
+  expect state.heaps.sites.size() == 0 and state.heaps.released.size() == 0
+}
+
 test "sweeping removes all of an ended run's rows, and no others" {
   var state = State()
   send(edit state, web_1, List.filled_by(12_000, i => "ALLOC {i + 1} 1 {i} 8 1 site-{i % 7}"))
