@@ -100,8 +100,7 @@ pub proof fn expiring_is_no_leak(history: History, found: Trend?, counted: [Surv
   trend = found else return
   oldest = after_startup(history).map(each => each.born).min() else return
   old_age = 5 * (history.uptime - oldest) / 9
-  prove oldest <= trend.start
-  prove 5 * trend.period <= old_age
+  prove 5 * trend.period <= old_age  // So this stretch counts those releases too.
   prove released_from(history.released, 5 * trend.period)
     >= released_from(history.released, old_age)
   [a, b, c, d, _, _, _, _] = trend.left

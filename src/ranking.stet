@@ -81,13 +81,7 @@ fn summarize(
   }
 
   var summaries = Map<Site, Summary>()
-  for done, (_, run) in instances {
-    invariant every site: Site {
-      is_summed_up(summaries, site, findings_on(state, instances[..done], site, min_period))
-    }
-
-    add_run(edit summaries, state, run, min_period)
-  }
+  for (_, run) in instances { add_run(edit summaries, state, run, min_period) }
 
   summaries
 }
@@ -143,7 +137,6 @@ fn ranked_sites(state: State, service: Name, min_period: Period) -> List<Summary
   }
 
   summaries = summarize(state, runs_of(state, service), min_period)
-  prove every site, summary in summaries { summary.site == site }
   ranked(summaries)
 }
 

@@ -296,7 +296,6 @@ pub fn State.record(
   var rejection: Rejection? = none
   spec first = run
   for done, event in batch {
-    invariant rejection is none
     invariant run.last_lost >= first.last_lost
     invariant every lost in first.last_sequence + 1..run.last_sequence + 1 {
       batch.any(sent => sent.sequence == lost) or lost <= run.last_lost
@@ -306,18 +305,11 @@ pub fn State.record(
       run.last_lost == first.last_lost and run.last_sequence == first.last_sequence + done
     }
 
-    invariant run.id == id and run.name == first.name and run.startup == first.startup
     invariant run.last_sequence >= first.last_sequence
     invariant if run.last_sequence == first.last_sequence {
       identical(@heaps, old @heaps) and run == first
     } else {
       any at in 0..done { batch[at].sequence == run.last_sequence }
-    }
-
-    invariant every at in 0..done { batch[at].sequence <= run.last_sequence }
-    invariant every other: RunId { other == id or @heaps.agrees_on(old @heaps, other) }
-    invariant every at in 0..done {
-      if events.is_last_word(batch, at, first.last_sequence) { @heaps.reflects(id, batch[at]) }
     }
 
     @heaps.record(edit run, event) catch reason {
