@@ -95,6 +95,17 @@ pub fn examine(history: History, min_period: Period) -> Finding {
     criteria.is_stretch(trend, evidence, history.uptime)
   }
 
+  // It takes an uncertain object to make a site uncertain. Its periods count all of those, or none.
+  claim if result.verdict is :uncertain and result.trend is some(trend) {
+    evidence.any(each => each.is_uncertain)
+      and (criteria.is_stretch(trend, evidence, history.uptime)
+        or criteria.is_stretch(
+          trend,
+          evidence.filter(each => not each.is_uncertain),
+          history.uptime,
+        ))
+  }
+
   // **Leaks.** A site that leaves about as much in every period, and keeps it, is always found.
   claim every whole: Trend {
     if criteria.is_whole_stretch(whole, evidence, history.uptime)
@@ -105,6 +116,16 @@ pub fn examine(history: History, min_period: Period) -> Finding {
         and if evidence.all(each => not each.is_uncertain) {
           result.verdict is :leak and result.trend == whole
         }
+    }
+  }
+
+  // So is any other that leaks over its whole stretch with few lulls, such as one that has slowed.
+  claim every whole: Trend {
+    if criteria.is_whole_stretch(whole, evidence, history.uptime)
+        and whole.period >= min_period
+        and criteria.has_few_lulls(whole)
+        and criteria.leaks(whole, history.released) {
+      result.verdict.is_suspect
     }
   }
 

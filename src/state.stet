@@ -129,6 +129,12 @@ pub fn State.greet(edit self, hello: Hello, now: Moment, min_period: Period) -> 
     succeeds and result.id == was.id
   }
 
+  // Only a replaced run is refused, or an instance that's over the quota.
+  claim fails == match (old @runs).row(hello.key()) {
+    some(was) => was.name != hello.run and was.earlier_names.has(hello.run)
+    none => (old @runs).count_in(:all) >= 10_000
+  }
+
   claim @runs.differs_only_at(old @runs, hello.key()) and identical(@heaps, old @heaps)
 
   known = @runs.get(hello.key()) else {
