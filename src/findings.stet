@@ -157,6 +157,9 @@ pub fn examine(history: History, min_period: Period) -> Finding {
 fn judge(history: History, min_period: Period) -> (Verdict, Trend?) {
   claim if result.0.is_suspect { trends.spans_over(history.survivors, 4 * min_period) }
   claim if criteria.expires_entries(history) { not result.0.is_suspect }
+  claim if criteria.after_startup(history).all(each => not each.is_uncertain) {
+    result.0 is not :uncertain
+  }
 
   if history.survivors.is_empty() { return (:clear, none) }
   possible = history.survivors.filter(each => each.born > history.startup)
