@@ -1,6 +1,7 @@
 # Notes
 
 ## Open questions
+- **Should a cache that expires most of its entries, but keeps a few for good, ever be a suspect?** Rule 5 suggests not, but today it's a `leak` for a while. The kept entries stretch the periods, until the others no longer live for five of them. With a 20-hour expiry, one kept entry did that from about hour 35 to 36, only because a release's age is rounded down. Two that were five hours apart did it until hour 45. Counting younger releases would mend that, but could hide a leak beside long sessions.
 - **What if a site is warming with its uncertain objects, but has stopped slowing without them?** It's `uncertain`, and so a suspect, like any site that leaks only one way. Its `left` then shows the periods without them.
 
 ## Rules that must always hold
@@ -24,6 +25,6 @@
 - A silent instance is reported as of its latest event.
 - An instance's last 16 replaced runs get `ERR ended`, so that a dying process can't end its successor.
 - A run that was ended for silence may come back, and starts with no objects. Silence counts only while the collector is up, and starts again when it restarts.
-- A `HELLO` that resumes a run may correct its `startup_ms`.
+- A `HELLO` that resumes a run may correct its `startup_ms`. That applies to all of its live objects, but earlier releases aren't counted again.
 - A report on an unknown service or site gets `ERR missing`, and not an empty list.
 - Every token may both send events and read reports, for any service.

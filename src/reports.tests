@@ -67,6 +67,18 @@ test "a cache is no suspect once it has replaced a quarter of its entries" (
   }
 }
 
+// NOTES.md has this as an open question. The other entries live for 20 hours, which rounds to 18.6.
+test "a cache that keeps its first entry for good is a suspect for about an hour" {
+  var state = State()
+  send(edit state, web_1, ["ALLOC 1 {hour} fff 50 1 cache"])
+  for i in 1..=300 {
+    send(edit state, web_1, ["ALLOC {i + 1} {hour + i * hour / 6} {i % 120} 10 1 cache"])
+    if i >= 150 {
+      expect ask(state, "SUSPECTS shop").is_empty() == (i is not 202..=210)
+    }
+  }
+}
+
 test "releasing startup memory doesn't clear a leak at the same site" {
   var state = State()
   send(edit state, web_1, ["ALLOC 1 0 abc 1000000 1 pool"])
