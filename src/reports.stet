@@ -12,6 +12,7 @@ part ranking
 
 pub fn answer(state: State, query: Query, min_period: Period) -> List<Text> {
   // SUSPECTS lists every leak and uncertain site, and no other.
+  claim if query is :suspects(name) { succeeds == (runs_of(state, name) succeeds) }
   claim if succeeds and query is :suspects(name) {
     result
       == ranked_sites(state, name, min_period)

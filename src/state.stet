@@ -277,6 +277,12 @@ pub fn State.record(
     }
   }
 
+  // An object is left alone unless an event names its address.
+  claim every address: u64 {
+    batch.any(event => event.address() == address)
+      or @heaps.objects.row((id, address)) == (old @heaps).objects.row((id, address))
+  }
+
   // **Repeats.** It never goes back, and a batch that takes it no further has no effect.
   claim if succeeds
       and (old @runs).row(key) is some(was)
