@@ -209,6 +209,73 @@ test "a site hasn't stopped slowing until its periods are a day long" {
   expect evidence[0].contains(" verdict={verdict} ")
 }
 
+// ## A cache that keeps its popular entries
+
+// An event that has no number yet.
+type Planned { hours: Int, command: Text, details: Text }
+
+fn allocation(hours: Int, address: Int, size: Int = 1_000) -> Planned {
+  Planned { hours, command: "ALLOC", details: "{address} {size} 1000 cache.c:31" }
+}
+
+fn release(hours: Int, address: Int) -> Planned {
+  Planned { hours, command: "FREE", details: "{address}" }
+}
+
+// A run of 505 hours, which make periods of 56. It drops `lost` events before its last tick.
+fn cache_run(events: [Planned], lost: Int = 0) -> State {
+  var state = State(), lines = List<Text>()
+  for i, event in events.sorted_by(each => each.hours) {
+    lines.push("{event.command} {i + 1} {event.hours * hour} {event.details}")
+  }
+
+  lines.push("TICK {events.size + lost + 1} {505 * hour}")
+  send(edit state, cart, lines)
+  state
+}
+
+// It fills in its first hour, keeps 100 entries, and replaces one of the other 30 every ten hours.
+fn full_cache() -> List<Planned> {
+  var events = List.filled_by(130, address => allocation(1, address))
+  for miss in 0..50 {
+    (hours, address) = (11 + 10 * miss, miss % 30)
+    events.extend([release(hours, address), allocation(hours, address)])
+  }
+
+  events
+}
+
+test "a full cache that keeps its popular entries is cycling" {
+  state = cache_run(full_cache())
+  expect ask(state, "SUSPECTS shop") == []
+  expect ask(state, "SITES shop")
+    == ["verdict=cycling growth_per_day=0 instances=1/1 live=130000000 uncertain=0 site=cache.c:31"]
+  evidence = ask(state, "EVIDENCE shop cache.c:31")
+  expect fields(evidence[0], ["samples", "since_ms", "period_ms", "left"])
+    == "samples=130 since_ms=3600000 period_ms=201600000"
+      + " left=100000000,0,0,2000000,5000000,6000000,6000000,5000000"
+}
+
+test "a full cache isn't in the postmortem" {
+  var state = cache_run(full_cache())
+  send(edit state, Hello { ..cart, run: "r2" }, [])
+  expect ask(state, "POSTMORTEM shop") == []
+}
+
+test "a full cache is still cycling after a gap" {
+  state = cache_run(full_cache(), lost: 1)
+  expect ask(state, "SUSPECTS shop") == []
+  expect fields(ask(state, "SITES shop")[0], ["verdict", "uncertain"])
+    == "verdict=cycling uncertain=130000000"
+}
+
+test "a leak at a full cache's own site is found" {
+  leak = List.filled_by(505, i => allocation(i + 1, 1_000 + i))
+  expect ask(cache_run(full_cache() + leak), "SUSPECTS shop") == [
+    "verdict=leak growth_per_day=26357142 instances=1/1 live=635000000 uncertain=0 site=cache.c:31",
+  ]
+}
+
 // ## A simulated service
 
 const day = 24 * hour
