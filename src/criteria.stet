@@ -33,11 +33,12 @@ pub spec fn released_from(released: [Released], age: Int) -> Int {
   released.filter(each => each.age >= age).sum(each => each.bytes)
 }
 
-// Whether a fifth or more of what grew five periods old was released.
+// Whether what was released at five periods old is a quarter or more of what the older four count
+// for. The first counts for no more than the fullest of the next three.
 pub spec fn is_cycling(trend: Trend, released: [Released]) -> Bool {
   [a, b, c, d, _, _, _, _] = trend.left
   gone = released_from(released, 5 * trend.period)
-  gone > 0 and 5 * gone >= gone + a + b + c + d
+  gone > 0 and 4 * gone >= min(a, max(b, max(c, d))) + b + c + d
 }
 
 pub spec fn leaks(trend: Trend, released: [Released]) -> Bool {
@@ -106,4 +107,42 @@ pub proof fn expiring_is_no_leak(history: History, found: Trend?, counted: [Surv
   [a, b, c, d, _, _, _, _] = trend.left
   prove min(min(a, b), min(c, d)) >= 0
   prove a + b + c + d <= counted.sum(each => each.bytes)
+}
+
+// Whether a site has released, at that same age, half as much as it holds from after the first
+// ninth of its oldest survivor's age. It may have kept any amount from before then.
+pub spec fn replaces_later_entries(history: History) -> Bool {
+  held = after_startup(history)
+  oldest = held.map(each => each.born).min() else return false
+  gone = released_from(history.released, 5 * (history.uptime - oldest) / 9)
+  gone > 0 and 2 * gone >= bytes_since(held, oldest + (history.uptime - oldest) / 9)
+}
+
+spec fn bytes_since(survivors: [Survivor], since: Int) -> Int {
+  survivors.sum(each => if each.born >= since { each.bytes } else { 0 })
+}
+
+// No stretch's first period ends before the whole one's does.
+pub proof fn replacing_is_no_leak(history: History, found: Trend?, counted: [Survivor]) {
+  require counted == after_startup(history)
+    or counted == after_startup(history).filter(each => not each.is_uncertain)
+  require if found is some(given) { is_stretch(given, counted, history.uptime) }
+
+  claim if replaces_later_entries(history) and found is some(given) {
+    is_cycling(given, history.released)
+  }
+
+  trend = found else return
+  oldest = after_startup(history).map(each => each.born).min() else return
+  old_age = 5 * (history.uptime - oldest) / 9
+  filled = oldest + (history.uptime - oldest) / 9
+  prove oldest <= trend.start
+  prove 5 * trend.period <= old_age
+  prove released_from(history.released, 5 * trend.period)
+    >= released_from(history.released, old_age)
+  prove filled <= trend.start + trend.period
+  [_, b, c, d, _, _, _, _] = trend.left
+  prove min(b, min(c, d)) >= 0
+  prove b + c + d <= bytes_since(counted, filled)
+  prove bytes_since(counted, filled) <= bytes_since(after_startup(history), filled)
 }

@@ -132,6 +132,26 @@ pub fn examine(history: History, min_period: Period) -> Finding {
   // **Caches.** A cache that releases its old objects is no suspect.
   claim if criteria.expires_entries(history) { not result.verdict.is_suspect }
 
+  // Nor is one that replaces its later entries, however many of its first ones it keeps.
+  claim if criteria.replaces_later_entries(history) { not result.verdict.is_suspect }
+
+  // A site that's cycling in the periods that are shown is called that, and not settled or warming.
+  claim if result.trend is some(trend) and criteria.is_cycling(trend, history.released) {
+    result.verdict is :cycling
+  }
+
+  // So is any that's cycling both with and without its uncertain objects.
+  claim if trends.find(evidence, history.uptime, min_period) is some(possible)
+      and trends.find(evidence.filter(each => not each.is_uncertain), history.uptime, min_period)
+        is some(certain)
+      and criteria.is_cycling(possible, history.released)
+      and criteria.is_cycling(certain, history.released) {
+    result.verdict is :cycling
+  }
+
+  // One that has released nothing never is.
+  claim if history.released.is_empty() { result.verdict is not :cycling }
+
   // **Totals.** Whatever the verdict, each survivor counts once, and every uncertain one is shown.
   claim result.samples == history.survivors.size
   claim result.live_bytes == history.survivors.sum(each => each.bytes)
@@ -157,6 +177,7 @@ pub fn examine(history: History, min_period: Period) -> Finding {
 fn judge(history: History, min_period: Period) -> (Verdict, Trend?) {
   claim if result.0.is_suspect { trends.spans_over(history.survivors, 4 * min_period) }
   claim if criteria.expires_entries(history) { not result.0.is_suspect }
+  claim if criteria.replaces_later_entries(history) { not result.0.is_suspect }
   claim if criteria.after_startup(history).all(each => not each.is_uncertain) {
     result.0 is not :uncertain
   }
@@ -173,6 +194,8 @@ fn judge(history: History, min_period: Period) -> (Verdict, Trend?) {
   proof trends.recurring_is_no_burst(certain_trend, certain, min_period)
   proof criteria.expiring_is_no_leak(history, possible_trend, possible)
   proof criteria.expiring_is_no_leak(history, certain_trend, certain)
+  proof criteria.replacing_is_no_leak(history, possible_trend, possible)
+  proof criteria.replacing_is_no_leak(history, certain_trend, certain)
 
   match (classify(possible_trend, history.released), classify(certain_trend, history.released)) {
     (:leak, :leak) => (:leak, certain_trend)
@@ -205,6 +228,12 @@ fn classify(found: Trend?, released: [Released]) -> Verdict {
   claim if found is some(filling)
       and every i in 1..8 { 0 <= 10 * filling.left[i] <= 9 * filling.left[i - 1] } {
     result is not :leak
+  }
+
+  // Releasing a fifth of all that grew five periods old is always enough to be cycling.
+  claim if found is some(expiring) {
+    gone = criteria.released_from(released, 5 * expiring.period)
+    if gone > 0 and 5 * gone >= gone + expiring.left[..4].sum() { result is :cycling }
   }
 
   trend = found else return :young

@@ -276,6 +276,38 @@ test "a leak at a full cache's own site is found" {
   ]
 }
 
+// A cache fills at once, keeps `popular` bytes, and goes round its `size` other entries three
+// times. Returns the misses at which it's a suspect, from the end of the first round.
+fn suspected_misses(popular: Int, size: Int, interval: Int) -> List<Int> {
+  var state = State(), suspected = List<Int>()
+  send(edit state, web_1, ["ALLOC 1 1 fff {popular} 1 cache"])
+  send(edit state, web_1, List.filled_by(size, i => "ALLOC {i + 2} 1 {i} 10 1 cache"))
+  for miss in 1..=3 * size {
+    (sequence, uptime) = (1 + size + miss, 1 + miss * interval)
+    send(edit state, web_1, ["ALLOC {sequence} {uptime} {miss % size} 10 1 cache"])
+    if miss >= size and not ask(state, "SUSPECTS shop").is_empty() { suspected.push(miss) }
+  }
+
+  suspected
+}
+
+// Rounding takes up to an eighth off an age. So a round that's just over five periods long may
+// leave no release that's old enough to count, which README.md gives as a limit.
+test "a full cache is a suspect only while a round is barely five periods, whatever it keeps" (
+  popular: units.Bytes,
+  size: CacheSize,
+  interval: MissInterval,
+) {
+  for miss in suspected_misses(popular, size, interval) {
+    (round, five_periods) = (size * interval, 5 * (miss * interval / 9))
+    expect round - round / 8 < five_periods < round
+  }
+}
+
+test "a full cache is a suspect when its releases round down to under five periods old" {
+  expect suspected_misses(popular: 1, size: 28, interval: 707_789) == [48]
+}
+
 // ## A simulated service
 
 const day = 24 * hour
