@@ -243,12 +243,12 @@ fn classify(found: Trend?, released: [Released]) -> Verdict {
 }
 
 // A cache that expires its entries has survivors of every age, as a leak does. What tells them
-// apart is that a fifth or more of the bytes that grew old have been released.
+// apart is that its old releases come to a quarter or more of what the older half counts for.
 fn releases_old_objects(trend: Trend, released: [Released]) -> Bool {
   claim result == criteria.is_cycling(trend, released)
 
   released_old = released.filter(each => each.age >= trend.old_age()).sum(each => each.bytes)
-  released_old > 0 and 4 * released_old >= trend.old_bytes()
+  released_old > 0 and 4 * released_old >= trend.counted_old_bytes()
 }
 
 // ## What a verdict doesn't depend on

@@ -194,6 +194,23 @@ test "a site is cycling once a fifth of what grew old was released" {
   expect hourly_verdict(left, [oldest, Released { age: 5 * hour - 1, bytes: 40 }]) == :leak
 }
 
+test "a site with a large first period is cycling, where it would else be settled or warming" {
+  (left, verdict) = each(
+    ([9_000, 0, 0, 0, 0, 0, 0, 0], Verdict.settled),
+    ([9_000, 10, 10, 10, 1, 1, 1, 1], Verdict.warming),
+  )
+  expect hourly_verdict(left, [Released { age: 5 * hour, bytes: 10 }]) == :cycling
+  expect hourly_verdict(left, [Released { age: 5 * hour, bytes: 0 }]) == verdict
+}
+
+test "a site is uncertain if it's cycling only without its uncertain objects" {
+  certain = daily([9_000, 100, 100, 100, 100, 100, 100, 100])
+  doubtful = Survivor { born: hour + day, bytes: 1, is_uncertain: true }
+  released: List<Released> = [Released { age: 5 * day, bytes: 100 }]
+  expect finding_at(hour + 9 * day, certain, released).verdict == :cycling
+  expect finding_at(hour + 9 * day, certain + [doubtful], released).verdict == :uncertain
+}
+
 test "a site is warming once its pace has fallen to a half" {
   expect hourly_verdict([1_000, 1_000, 1_000, 400, 500, 500, 500, 500]) == :warming
   expect hourly_verdict([1_000, 1_000, 1_000, 400, 501, 501, 501, 501]) == :leak

@@ -276,6 +276,12 @@ test "a leak at a full cache's own site is found" {
   ]
 }
 
+// README.md gives this as a limit.
+test "a small leak at a full cache's own site is still hidden after three weeks" {
+  leak = List.filled_by(505, i => allocation(i + 1, 1_000 + i, size: 100))
+  expect ask(cache_run(full_cache() + leak), "SUSPECTS shop") == []
+}
+
 // A cache fills at once, keeps `popular` bytes, and goes round its `size` other entries three
 // times. Returns the misses at which it's a suspect, from the end of the first round.
 fn suspected_misses(popular: Int, size: Int, interval: Int) -> List<Int> {
@@ -306,6 +312,40 @@ test "a full cache is a suspect only while a round is barely five periods, whate
 
 test "a full cache is a suspect when its releases round down to under five periods old" {
   expect suspected_misses(popular: 1, size: 28, interval: 707_789) == [48]
+}
+
+// One object is kept from each period: the older four have these sizes, and the rest 300. An extra
+// one from the first hour is released at hour `freed`.
+fn one_release(older: [Int; 4], extra: Int, freed: Int = 505) -> State {
+  kept = List.filled_by(8, i => allocation(1 + 56 * i, i, if i < 4 { older[i] } else { 300 }))
+  cache_run(kept + [allocation(1, 8, extra), release(freed, 8)])
+}
+
+fn verdict_and_growth(state: State) -> Text {
+  fields(ask(state, "SITES shop")[0], ["verdict", "growth_per_day"])
+}
+
+const cycling = "verdict=cycling growth_per_day=0"
+const leaking = "verdict=leak growth_per_day=128571"
+
+test "a large first period counts for the fullest of the next three, but is shown in full" {
+  older = [9_000, 100, 300, 200]
+  expect fields(ask(one_release(older, 225), "EVIDENCE shop cache.c:31")[0], ["verdict", "left"])
+    == "verdict=cycling left=9000000,100000,300000,200000,300000,300000,300000,300000"
+  expect verdict_and_growth(one_release(older, 224)) == leaking
+}
+
+test "a release at under five periods old doesn't count, even after a large first period" {
+  expect verdict_and_growth(one_release([9_000, 100, 300, 200], 225, freed: 250)) == leaking
+}
+
+test "a large second period counts in full" {
+  expect verdict_and_growth(one_release([100, 9_000, 300, 200], 225)) == leaking
+}
+
+test "a small first period counts for just what it left" {
+  expect verdict_and_growth(one_release([100, 300, 300, 300], 250)) == cycling
+  expect verdict_and_growth(one_release([100, 300, 300, 300], 249)) == leaking
 }
 
 // ## A simulated service

@@ -129,7 +129,12 @@ fn usual_pace(periods: [Int]) -> Int { periods.sorted()[periods.size - 2] }
 // Every survivor from the older half has lived at least this long.
 pub fn Trend.old_age(self) -> Int { (period_count / 2 + 1) * @period }
 
-pub fn Trend.old_bytes(self) -> Int { @older_half().sum() }
+// What the older half counts for. A cache may keep the popular entries that it first filled up
+// with, so the first period counts for no more than the fullest of the others.
+pub fn Trend.counted_old_bytes(self) -> Int {
+  [first, second, third, fourth, ..] = @left
+  min(first, max(second, max(third, fourth))) + second + third + fourth
+}
 
 // The pace of the newer half.
 pub fn Trend.bytes_per_day(self) -> i128 {
