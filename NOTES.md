@@ -1,23 +1,25 @@
 # Notes
 
 ## Open questions
-- **Should a cache that expires most of its entries, but keeps a few for good, ever be a suspect?** Rule 5 suggests not, but today it's a `leak` for a while. The kept entries stretch the periods, until the others no longer live for five of them. With a 20-hour expiry, one kept entry did that from about hour 35 to 36, only because a release's age is rounded down. Two that were five hours apart did it until hour 45. Counting younger releases would mend that, but could hide a leak beside long sessions.
-- **What if a site is warming with its uncertain objects, but has stopped slowing without them?** It's `uncertain`, and so a suspect, like any site that leaks only one way. Its `left` then shows the periods without them.
+None.
 
 ## Rules that must always hold
 1. Memory that was allocated only at startup is never called a leak, and never makes a site one.
 2. A reused address is a new object, with nothing of the old one's age, size, site or uncertainty.
 3. A restart ends all of that instance's objects, and nobody else's.
 4. An object whose release could have fallen in a gap is marked uncertain, and nothing is called a leak on the strength of such objects.
-5. Code that leaves objects behind in period after period is a suspect. A single burst isn't, and nor is a cache that has leveled off or that releases its old objects.
+5. Code that leaves objects behind in period after period is a suspect. A single burst isn't, and nor is a cache that has settled or that's cycling, as README.md defines them.
 6. An event that was confirmed is never lost, and one that's sent again never counts twice.
-7. A site that has stopped slowing, as README.md defines it, is never called warming. One whose newer periods leave little enough for `warming`, and that hasn't stopped slowing, is no suspect.
+7. A site that has stopped slowing, as README.md defines it, is never called warming. One whose newer periods leave little enough for `warming`, and that hasn't stopped slowing, is no suspect, if that holds both with and without its uncertain objects.
+8. A site that's cycling, both with and without its uncertain objects, is no suspect, however much its first period holds.
+9. The limit on what the first period counts for never makes a site a suspect, and never changes the verdict or growth of one that has released nothing.
 
 ## Other rules
 - Each instance says how long its startup lasts.
 - A reporting gap is a jump in an instance's event numbers. A broken connection isn't one if the instance sends the missing events afterward.
 - A run's last suspects outlive a restart, in a report apart from that on live objects. A saved postmortem is never judged again.
 - A cache that still fills at a steady pace is a suspect until it slows, stops or evicts. It's one again if it then stops slowing.
+- A site that's warming with its uncertain objects, but has stopped slowing and leaks without them, is `uncertain`, and so a suspect. Its `left` then shows the periods without them.
 - The events before a refused line are saved, so the next `HELLO` shows which one was refused. An instance that skips it makes a gap.
 - At a quota an allocation gets `ERR full`. It isn't quietly dropped, which would make the worst leak look as if it had stopped.
 - A release of an unknown address is ignored.

@@ -125,6 +125,12 @@ test "a site is uncertain if it has stopped slowing only with uncertain objects,
   expect finding_at(hour + 9 * day, certain + [doubtful]).verdict == :uncertain
 }
 
+test "a site that's warming only with its uncertain objects is shown without them" {
+  left = [400, 400, 400, 400, 100, 100, 100, 100]
+  doubtful = Survivor { born: hour + 4 * day, bytes: 90, is_uncertain: true }
+  expect finding_at(hour + 9 * day, daily(left) + [doubtful]).trend?.left == left
+}
+
 test "one old object that was released doesn't clear a leak, and nor do many young ones" {
   released: List<Released> = [
     Released { age: 9 * day, bytes: 1_000 },

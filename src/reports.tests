@@ -67,7 +67,7 @@ test "a cache is no suspect once it has replaced a quarter of its entries" (
   }
 }
 
-// NOTES.md has this as an open question. The other entries live for 20 hours, which rounds to 18.6.
+// README.md gives this as a limit. The other entries live for 20 hours, which rounds to 18.6.
 test "a cache that keeps its first entry for good is a suspect for about an hour" {
   var state = State()
   send(edit state, web_1, ["ALLOC 1 {hour} fff 50 1 cache"])
