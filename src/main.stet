@@ -36,7 +36,8 @@ fn run_listener(options: Options, tokens: config.Tokens?, min_period: Period) {
 }
 
 fn read_tokens() -> config.Tokens? {
-  if settings.has("TOKENS") { return config.tokens_from_env("TOKENS") }
+  // An empty value is a secret that went missing, which `settings.has` would take for no setting.
+  if settings.has("TOKENS") or Env.names().has("TOKENS") { return config.tokens_from_env("TOKENS") }
   Log.line("TOKENS isn't set, so anyone who can connect may send events and read reports")
   none
 }
