@@ -1,7 +1,7 @@
 // These tests run the real main on a simulated network, disk and clock.
 import tasks
 import server/scenarios {
-  checkpoint, move_clock, power_loss, send_sigterm, start, wait, write_bytes,
+  checkpoint, move_clock, power_loss, send_sigterm, set_disk_fault, start, wait, write_bytes,
 }
 import ./helpers { fields, hourly_leaks }
 
@@ -158,6 +158,21 @@ test "the collector's own downtime isn't an instance's silence" {
     move_clock(72h)
     start([])
     wait(3m)
+    expect send("dev", "SUSPECTS shop") == "OK 1\n{cart_leak}"
+  })
+}
+
+test "an instance that's turned away while the disk is full isn't silent" {
+  scenarios.run(main, settings: ["--listen", "127.0.0.1:8090", "--forget-after", "1h"], () => {
+    _ = send("web-1", leaking_run("web-1"))
+    set_disk_fault(:full)
+    for attempt in 0..9 {
+      wait(10m, jumps: 10)
+      expect send("try {attempt}", "HELLO shop web-1 first 0").starts_with("ERR down")
+    }
+
+    set_disk_fault(:ok)
+    wait(2m)
     expect send("dev", "SUSPECTS shop") == "OK 1\n{cart_leak}"
   })
 }
