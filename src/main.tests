@@ -1,7 +1,7 @@
 // These tests run the real main on a simulated network, disk and clock.
 import tasks
 import server/scenarios {
-  checkpoint, move_clock, power_loss, send_sigterm, set_disk_fault, start, wait, write_bytes,
+  checkpoint, close, move_clock, power_loss, send_sigterm, set_disk_fault, start, wait, write_bytes,
 }
 import ./helpers { fields, hourly_leaks }
 
@@ -174,6 +174,47 @@ test "an instance that's turned away while the disk is full isn't silent" {
     set_disk_fault(:ok)
     wait(2m)
     expect send("dev", "SUSPECTS shop") == "OK 1\n{cart_leak}"
+  })
+}
+
+type Trouble = fine | full_disk | failing_disk | restart | clock_ahead | clock_back
+
+fn cause(trouble: Trouble) {
+  set_disk_fault(:ok)
+  match trouble {
+    :fine => {}
+    :full_disk => set_disk_fault(:full, optional: true)
+    :failing_disk => set_disk_fault(:error, optional: true)
+    :restart => {
+      power_loss()
+      start([])
+    }
+    :clock_ahead => move_clock(24h)
+    :clock_back => move_clock(-24h)
+  }
+}
+
+test "whatever troubles the collector, a run lasts just while its instance keeps trying" (
+  troubles: [Trouble; 3],
+) {
+  set_time_limit(120s)
+  scenarios.run(main, settings: ["--listen", "127.0.0.1:8090", "--forget-after", "4m"], () => {
+    for instance in ["trying", "quiet"] { _ = send(instance, leaking_run(instance)) }
+    var is_connected = true
+    for done, trouble in troubles {
+      cause(trouble)
+      wait(210s)
+      if trouble is :restart { is_connected = false }
+      if not is_connected { close("trying") }
+      line = if is_connected { "TICK {12 + done} 36000000" } else { "HELLO shop trying first 0" }
+      is_connected = send("trying", line).starts_with("OK")
+    }
+
+    cause(:fine)
+    wait(210s)
+    expect send("dev", "EVIDENCE shop cart.c:9").starts_with("OK 1\ninstance=trying verdict=leak")
+    wait(2m)
+    expect send("dev", "INSTANCES") == "OK 0"
   })
 }
 
