@@ -26,7 +26,7 @@ None.
 - An object stays uncertain until it's released, its address is reused or its run ends.
 - A silent instance is reported as of its latest event.
 - An instance's last 16 replaced runs get `ERR ended`, so that a dying process can't end its successor.
-- A run that was ended for silence may come back, and starts with no objects. Silence counts only while the collector is up, and starts again when it restarts.
+- A run that was ended for silence may come back, and starts with no objects. Silence counts only while the collector is up, and starts again when it restarts. An instance whose `HELLO` or events can't be saved isn't silent.
 - A `HELLO` that resumes a run may correct its `startup_ms`. That applies to all of its live objects, but earlier releases aren't counted again.
 - A report on an unknown service or site gets `ERR missing`, and not an empty list.
 - Every token may both send events and read reports, for any service.

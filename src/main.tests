@@ -200,14 +200,18 @@ test "whatever troubles the collector, a run lasts just while its instance keeps
   set_time_limit(120s)
   scenarios.run(main, settings: ["--listen", "127.0.0.1:8090", "--forget-after", "4m"], () => {
     for instance in ["trying", "quiet"] { _ = send(instance, leaking_run(instance)) }
-    var is_connected = true
-    for done, trouble in troubles {
+    var next: Int? = 12  // It's none once the connection has broken.
+    for trouble in troubles {
       cause(trouble)
       wait(210s)
-      if trouble is :restart { is_connected = false }
-      if not is_connected { close("trying") }
-      line = if is_connected { "TICK {12 + done} 36000000" } else { "HELLO shop trying first 0" }
-      is_connected = send("trying", line).starts_with("OK")
+      line = if next is some(number) and trouble is not :restart {
+        "TICK {number} 36000000"
+      } else {
+        close("trying")
+        "HELLO shop trying first 0"
+      }
+
+      next = send("trying", line).trim_prefix("OK next=").to_int()
     }
 
     cause(:fine)

@@ -1,6 +1,7 @@
 // Background work that keeps the store from growing forever.
 import tasks
 import server/rules
+import ./attempts { Attempts }
 import ./runs { RunId }
 import ./state { database, State }
 import ./units { Period }
@@ -8,8 +9,8 @@ import ./units { Period }
 const sweep_interval = 1m
 const keep_postmortems_for = 24h * 90
 
-// A run's `heard_at`, and when the sweeper first saw that value. Silence is timed from then, so
-// that neither the collector's own downtime nor a jump of its clock can end a run.
+// A run's `heard_at`, and when the sweeper last learned of its instance. Silence is timed from
+// then, so that neither the collector's own troubles nor a jump of its clock can end a run.
 data Silence { heard_at: Moment, since: MonotonicTime }
 
 pub fn sweep_until_canceled(forget_after: Duration, min_period: Period) {
@@ -28,9 +29,10 @@ pub fn sweep_until_canceled(forget_after: Duration, min_period: Period) {
 }
 
 fn current_silences(earlier: Map<RunId, Silence>) -> Map<RunId, Silence> {
-  now = Clock.monotonic()
+  (now, attempted) = (Clock.monotonic(), Attempts.collect())
   Map.of(database.state().runs.all().values(), run => match earlier.get(run.id) {
-    some(silence) if silence.heard_at == run.heard_at => (run.id, silence)
+    some(silence) if silence.heard_at == run.heard_at and not attempted.has(run.id) =>
+      (run.id, silence)
     else => (run.id, Silence { heard_at: run.heard_at, since: now })
   })
 }
