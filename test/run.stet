@@ -1,38 +1,12 @@
 // Runs the built server over real sockets: many instances at once, and then one that fills both of
 // its quotas with the largest samples and the longest sites, through every report and a restart.
-import exec
 import net
-import settings
 import tasks
-import server/listener
+import ./client { exchange, expect_report, expect_start, hour, long_site }
 
-const hour = 3_600_000
 const max_objects = 500_000
 const max_sites = 10_000
 const max_bytes = 1 << 40
-
-// Sends lines on a new connection, and returns the first `count` lines that come back.
-fn exchange(port: net.Port, request: Str, count: Size) -> List<Text> {
-  socket = net.connect("127.0.0.1", port)
-  var connection = listener.wrap_outgoing(socket.id(), 60s), lines = List<Text>()
-  connection.send("{request}\n")
-  for _ in 0..count { lines.push(connection.read_line(4_096).utf8_lossy()) }
-
-  lines
-}
-
-fn expect_start(line: Str, start: Str) {
-  if not line.starts_with(start) {
-    Log.line("expected {start}, got {line}")
-    panic("wrong reply")
-  }
-}
-
-fn expect_report(port: net.Port, query: Str, count: Size, start: Str) {
-  lines = exchange(port, query, count + 1)
-  if lines[0] != "OK {count}" { panic("wrong number of lines") }
-  for line in lines[1..] { expect_start(line, start) }
-}
 
 fn try_many_instances(port: net.Port) {
   events = List.filled_by(10, i => "ALLOC {i + 1} {(i + 1) * hour} {i} 5 1 cart.c:9").join("\n")
@@ -46,8 +20,6 @@ fn try_many_instances(port: net.Port) {
   expect_report(port, "SUSPECTS fleet", 1, "verdict=leak growth_per_day=120 instances=200/200")
   expect_report(port, "EVIDENCE fleet cart.c:9", 200, "instance=web-")
 }
-
-fn long_site(number: Int) -> Text { "{number}".pad_end(1_024, 'x') }
 
 // Every site leaks one object an hour. The last tick makes four periods a whole number of hours, so
 // the estimated growth is exact.
@@ -82,14 +54,8 @@ fn try_largest_run(port: net.Port) {
 }
 
 fn main() {
-  program = Env.get("PROGRAM") else panic("PROGRAM isn't set")
-  port = settings.port("PORT") else panic("PORT isn't set")
-  command = exec.any_program(program, ["--listen", "127.0.0.1:{port}"])
-  :started(server) = exec.start(command, exec.Start { output: :pipe, error: :inherit })
-    else panic("the server didn't start")
-  if Exec.stream(server, :output)?.next() is none { panic("the server didn't start") }
-
-  try_many_instances(port)
-  try_largest_run(port)
-  if exec.stop(server, :term, 20s) is not :exited(0) { panic("the server didn't stop cleanly") }
+  client.with_server([], port => {
+    try_many_instances(port)
+    try_largest_run(port)
+  })
 }
