@@ -1,35 +1,81 @@
-// Fills the built server's memory, and then reads its reports and restarts an instance.
+// Fills the built server's memory. Each kind of run that's costly to judge still has to get every
+// report, and a restart with its postmortem.
 import exec
 import net
 import tasks
 import ./client { exchange, expect_report, expect_start, hour, long_site }
 
+const uptime = 100 * hour
+
+// What a run has the most of. Each of its sites leaks.
+table Shape | events: Size | sites: Size {
+  objects   | 500_000      | 1
+  names     | 45_000       | 5_000
+  releases  | 200_000      | 5_000
+}
+
+fn Shape.site(self, number: Int) -> Text {
+  if self is :names { long_site(number % @sites) } else { "site-{number % @sites}" }
+}
+
+fn Shape.event(self, number: Int) -> Text {
+  // Here the first 75,000 objects are each released at another age, and are too small to matter.
+  if self is :releases and number <= 150_000 {
+    if number <= 75_000 { return "ALLOC {number} 1 {number} 0 1 {@site(number)}" }
+    return "FREE {number} {(number - 75_000).ceil_div(5_000) * 240_000} {number - 75_000}"
+  }
+
+  born = if self is :releases {
+    hour + (number - 150_000) * (uptime - hour) / 50_000
+  } else {
+    number * uptime / @events
+  }
+
+  "ALLOC {number} {born} {number} 1 1 {@site(number)}"
+}
+
 // Sends a run's first events, each made from its number, and returns the reply to a last TICK.
 fn send_run(port: net.Port, service: Str, count: Size, event: fn(Int) -> Text) -> Text {
   events = List.filled_by(count, i => event(i + 1)).join("\n")
-  exchange(port, "HELLO {service} web first 0\n{events}\nTICK {count + 1} {100 * hour}", 2)[1]
+  exchange(port, "HELLO {service} web first 0\n{events}\nTICK {count + 1} {uptime}", 2)[1]
 }
 
+// Each round adds about 8 MB.
 fn fill_memory(port: net.Port) {
   for round in 0..100 {
     replies = tasks.map_index(16, i => {
       send_run(port, "filler-{round}-{i}", 500, n => "ALLOC {n} 1 {n} 1 1 {long_site(n)}")
     })
 
-    if replies.any(reply => reply.starts_with("ERR down")) { return }
+    if replies.any(reply => reply.starts_with("ERR down")) {
+      if round < 10 {
+        panic("events were refused while there was plenty of memory")
+      }
+
+      return
+    }
   }
 
   panic("memory never filled up")
 }
 
+fn expect_service(port: net.Port, shape: Shape) {
+  service = shape.name
+  expect_report(port, "SUSPECTS {service}", shape.sites, "verdict=leak ")
+  expect_report(port, "SITES {service}", shape.sites, "verdict=leak ")
+  expect_report(port, "EVIDENCE {service} {shape.site(0)}", 1, "instance=web verdict=leak ")
+  expect_start(exchange(port, "HELLO {service} web second 0", 1)[0], "OK next=1")
+  expect_report(port, "POSTMORTEM {service}", shape.sites, "instance=web verdict=leak ")
+}
+
 fn main() {
   client.with_server([exec.EnvVar { name: "STET_MEMORY", value: "256M" }], port => {
-    leak = send_run(port, "shop", 500_000, n => "ALLOC {n} {n * 720} {n} 1 1 cart.c:9")
-    expect_start(leak, "OK next=500002")
-    fill_memory(port)
+    _ = tasks.map(Shape.all, shape => {
+      reply = send_run(port, shape.name, shape.events, number => shape.event(number))
+      expect_start(reply, "OK next={shape.events + 2}")
+    })
 
-    expect_report(port, "SUSPECTS shop", 1, "verdict=leak ")
-    expect_start(exchange(port, "HELLO shop web second 0", 1)[0], "OK next=1")
-    expect_report(port, "POSTMORTEM shop", 1, "instance=web verdict=leak ")
+    fill_memory(port)
+    for shape in Shape.all { expect_service(port, shape) }
   })
 }
