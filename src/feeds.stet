@@ -1,14 +1,20 @@
 // One connection's events, on their way to the store. They're saved in batches, since each change
 // waits for the disk.
 import error
+import serving
+import server/config
 import server/rules
 import ./attempts { Attempts }
 import ./events { Event }
+import ./rejection { Rejection }
 import ./runs { Hello, InstanceKey, Run }
 import ./state { database }
 import ./units { Period }
 
 const max_batch_size = 2_000
+
+// Enough to judge a run that's at its quotas, for a report or a postmortem.
+const memory_to_judge = 128 << 20
 
 pub type Feed { key: InstanceKey, pub readonly saved: Run, pending: List<Event> = [] }
 
@@ -26,6 +32,13 @@ pub fn Feed.open(hello: Hello, min_period: Period) -> Feed {
 }
 
 pub fn Feed.add(edit self, take event: Event) {
+  is_new = event.sequence >= @saved.next_sequence()
+  if is_new and event.action is :allocate(_, _, _) and is_memory_short() {
+    @save()
+    Log.line("memory is short, so an allocation was refused")
+    fail Rejection.down
+  }
+
   @pending.push(event)
   if @pending.size >= max_batch_size { @save() }
 }
@@ -46,4 +59,10 @@ pub fn Feed.save(edit self) {
 
 fn note_attempt(key: InstanceKey) {
   if database.state().runs.get(key) is some(run) { Attempts.note(run.id) }
+}
+
+// The store would take objects until there was no room to judge them, and then no run could be
+// reported on or restarted. So they stop sooner, though a small server may still fill half.
+fn is_memory_short() -> Bool {
+  serving.lasts_past(50, 0) and not config.has_memory_for_growth(memory_to_judge)
 }

@@ -1,4 +1,5 @@
 // These tests run the real main on a simulated network, disk and clock.
+import runtime
 import tasks
 import server/scenarios {
   checkpoint, close, move_clock, power_loss, send_sigterm, set_disk_fault, start, wait, write_bytes,
@@ -118,6 +119,21 @@ test "the events before a refused line are kept, and those after it aren't" {
     reply = send("first", "HELLO shop web-1 first 0\nFREE 1 5 a\n{refused}\nTICK 3 7")
     expect reply.starts_with("OK next=1\nERR ")
     expect send("again", "HELLO shop web-1 first 0") == "OK next=2"
+  })
+}
+
+test "while memory is short, a new allocation is refused, and the events before it aren't" {
+  with_server(() => {
+    _ = send("web-1", leaking_run("web-1"))
+    runtime.simulate_memory_shortage(true)
+    events = "FREE 12 36000000 1\nFREE 13 36000000 2\nALLOC 14 36000000 1 5 1 cart.c:9"
+    expect send("again", "{leaking_run("web-1")}\n{events}")
+      == "OK next=12\nOK next=12\nERR down try again later"
+    expect send("later", "HELLO shop web-1 first 0") == "OK next=14"
+
+    runtime.simulate_memory_shortage(false)
+    expect send("later", "{events}\nTICK 15 36000000") == "OK next=16"
+    expect fields(send("dev", "SITES shop"), ["live", "uncertain"]) == "live=45 uncertain=0"
   })
 }
 
