@@ -20,6 +20,15 @@ pub fn answer(state: State, query: Query, min_period: Period) -> List<Text> {
         .map(summary => summary.line())
   }
 
+  // EVIDENCE and POSTMORTEM give the answers that are claimed below.
+  claim if query is :evidence(name, place) and evidence(state, name, place, min_period) succeeds {
+    succeeds and result == evidence(state, name, place, min_period)
+  }
+
+  claim if query is :postmortem(name) and postmortem(state, name) succeeds {
+    succeeds and result == postmortem(state, name)
+  }
+
   match query {
     :instances => state.runs.all().to_list().map(((key, run)) => instance_line(key, run))
     :sites(service) => ranked_sites(state, service, min_period).map(summary => summary.line())
@@ -79,6 +88,11 @@ fn evidence(state: State, service: Name, site: Site, min_period: Period) -> List
       }
     }
   }
+
+  // It's refused only if none has.
+  claim succeeds
+    == (runs_of(state, service) succeeds
+      and not findings_on(state, runs_of(state, service), site, min_period).is_empty())
 
   instances = runs_of(state, service)
   var lines = List<Text>()

@@ -111,22 +111,23 @@ pub fn State.greet(edit self, hello: Hello, now: Moment, min_period: Period) -> 
   }
 
   claim if succeeds and (old self).is_valid() and (old @runs).row(hello.key())?.name != hello.run {
-    @heaps.has_nothing_of(result.id) and result.last_sequence == 0
+    @heaps.has_nothing_of(result.id) and result.last_sequence == 0 and result.uptime == 0
   }
 
-  // The run that it replaces leaves its suspects in a postmortem.
+  // The run that it replaces can't come back, and leaves its suspects in a postmortem.
   claim if succeeds and (old @runs).row(hello.key()) is some(was) and was.name != hello.run {
-    @has_postmortem(
-      hello.key(),
-      was,
-      now,
-      postmortems.suspects_in((old @heaps).histories(was), min_period),
-    )
+    result.earlier_names.has(was.name)
+      and @has_postmortem(
+        hello.key(),
+        was,
+        now,
+        postmortems.suspects_in((old @heaps).histories(was), min_period),
+      )
   }
 
-  // One that gives the same name always resumes its run.
+  // One that gives the same name always resumes its run, just where it was.
   claim if (old @runs).row(hello.key()) is some(was) and was.name == hello.run {
-    succeeds and result.id == was.id
+    succeeds and result == Run { ..was, startup: hello.startup, heard_at: now }
   }
 
   // Only a replaced run is refused, or an instance that's over the quota.
@@ -136,6 +137,7 @@ pub fn State.greet(edit self, hello: Hello, now: Moment, min_period: Period) -> 
   }
 
   claim @runs.differs_only_at(old @runs, hello.key()) and identical(@heaps, old @heaps)
+  claim @keeps_postmortems_of(old self)
 
   known = @runs.get(hello.key()) else {
     if @runs.size() >= max_instances { fail Rejection.full }
@@ -201,6 +203,12 @@ spec fn State.has_postmortem(
       and saved.suspects == suspects)
 }
 
+spec fn State.keeps_postmortems_of(self, before: State) -> Bool {
+  every key: PostmortemKey {
+    before.postmortems.row(key) is none or @postmortems.row(key) == before.postmortems.row(key)
+  }
+}
+
 // Ends an instance's run, unless it has been heard from since `heard_at`.
 pub fn State.end_if_silent(
   edit self,
@@ -212,6 +220,7 @@ pub fn State.end_if_silent(
   claim if (old @runs).row(key) is some(was) and was.heard_at == heard_at {
     @runs.row(key) is none
       and @runs.differs_only_at(old @runs, key)
+      and @keeps_postmortems_of(old self)
       and @has_postmortem(
         key,
         was,
@@ -255,6 +264,7 @@ pub fn State.record(
     (saved, refusal) = result
     @runs.row(key) == saved
       and (saved.id, saved.name, saved.startup, saved.heard_at) == (id, was.name, was.startup, now)
+      and saved.earlier_names == was.earlier_names
       and (saved.last_sequence == was.last_sequence
         or batch.any(event => event.sequence == saved.last_sequence))
       and if refusal is none {
