@@ -75,6 +75,9 @@ fn main() {
       expect_start(reply, "OK next={shape.events + 2}")
     })
 
+    over_quota = "HELLO objects web first 0\nALLOC 500002 {uptime} 0 1 1 site-0"
+    expect_start(exchange(port, over_quota, 2)[1], "ERR full")
+
     fill_memory(port)
     for shape in Shape.all { expect_service(port, shape) }
   })
