@@ -1,13 +1,16 @@
 // Running out of memory ends a run, just when its evidence is wanted. So its suspects are kept.
+import server/store
 import ./findings { Finding, History }
 import ./runs { Run }
 import ./units { Name, Period, Site }
 
-pub data Suspect { site: Site, finding: Finding }
-pub data Postmortem { instance: Name, run: Run, suspects: List<Suspect> }
+pub data JudgedSite { site: Site, finding: Finding }
+pub data Postmortem { instance: Name, run: Run, sites: List<JudgedSite> }
+
+pub Postmortem is store.Row { sites as "suspects" }
 
 // Returns the suspects among a run's sites, worst first.
-pub fn suspects_in(histories: Map<Site, History>, min_period: Period) -> List<Suspect> {
+pub fn sites_to_keep(histories: Map<Site, History>, min_period: Period) -> List<JudgedSite> {
   // Each has the finding that its site had, and none is left out.
   claim every each in result {
     each.finding.verdict.is_suspect
@@ -21,10 +24,10 @@ pub fn suspects_in(histories: Map<Site, History>, min_period: Period) -> List<Su
     }
   }
 
-  var suspects = List<Suspect>()
+  var suspects = List<JudgedSite>()
   for site, history in histories {
     finding = findings.examine(history, min_period)
-    if finding.verdict.is_suspect { suspects.push(Suspect { site, finding }) }
+    if finding.verdict.is_suspect { suspects.push(JudgedSite { site, finding }) }
   }
 
   suspects.sort_by(each => (Int(each.finding.verdict), -each.finding.growth_per_day()))

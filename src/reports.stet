@@ -1,6 +1,6 @@
 // The reports that developers read. Each is a list of lines, made of `name=value` fields.
 import ./findings { Finding, Verdict }
-import ./postmortems { Postmortem, Suspect }
+import ./postmortems { JudgedSite, Postmortem }
 import ./protocol { Query }
 import ./rejection { Rejection }
 import ./runs { InstanceKey, Run }
@@ -125,12 +125,12 @@ fn evidence_line(instance: Name, run: Run, finding: Finding) -> Text {
   "{line} {run_fields(run)}"
 }
 
-// The suspects of the runs that have ended, latest run first.
+// The sites that were kept of the runs that have ended, latest run first.
 fn postmortem(state: State, service: Name) -> List<Text> {
-  // Each suspect that was saved is shown, with the finding that was saved.
+  // Each site that was saved is shown, with the finding that was saved.
   claim every key: PostmortemKey {
     if key.0 == service and state.postmortems.row(key) is some(saved) {
-      every suspect in saved.suspects { succeeds and result.has(postmortem_line(saved, suspect)) }
+      every judged in saved.sites { succeeds and result.has(postmortem_line(saved, judged)) }
     }
   }
 
@@ -140,18 +140,18 @@ fn postmortem(state: State, service: Name) -> List<Text> {
       if key.0 == service
           and state.postmortems.row(key) is some(saved)
           and _rest.rows_left().get(key) is none {
-        every suspect in saved.suspects { lines.has(postmortem_line(saved, suspect)) }
+        every judged in saved.sites { lines.has(postmortem_line(saved, judged)) }
       }
     }
 
     ended = row.value()
-    lines.append(ended.suspects.map(suspect => postmortem_line(ended, suspect)))
+    lines.append(ended.sites.map(judged => postmortem_line(ended, judged)))
   }
 
   if lines.is_empty() and state.runs.count_under(service) == 0 { fail Rejection.missing }
   lines
 }
 
-fn postmortem_line(ended: Postmortem, suspect: Suspect) -> Text {
-  "{evidence_line(ended.instance, ended.run, suspect.finding)} site={suspect.site}"
+fn postmortem_line(ended: Postmortem, judged: JudgedSite) -> Text {
+  "{evidence_line(ended.instance, ended.run, judged.finding)} site={judged.site}"
 }

@@ -3,7 +3,7 @@ import server/saved_state
 import server/store
 import ./events { Event }
 import ./heaps { Heaps }
-import ./postmortems { Postmortem, Suspect }
+import ./postmortems { JudgedSite, Postmortem }
 import ./rejection { Rejection }
 import ./runs { Hello, InstanceKey, Run, RunId }
 import ./units { Name, Period }
@@ -121,7 +121,7 @@ pub fn State.greet(edit self, hello: Hello, now: Moment, min_period: Period) -> 
         hello.key(),
         was,
         now,
-        postmortems.suspects_in((old @heaps).histories(was), min_period),
+        postmortems.sites_to_keep((old @heaps).histories(was), min_period),
       )
   }
 
@@ -175,32 +175,32 @@ fn State.end_run(edit self, key: InstanceKey, run: Run, now: Moment, min_period:
     key,
     run,
     now,
-    postmortems.suspects_in((old @heaps).histories(run), min_period),
+    postmortems.sites_to_keep((old @heaps).histories(run), min_period),
   )
 
   (service, instance) = key
-  suspects = postmortems.suspects_in(@heaps.histories(run), min_period)
-  if not suspects.is_empty() {
-    @postmortems.insert((service, now, run.id), Postmortem { instance, run, suspects })
+  sites = postmortems.sites_to_keep(@heaps.histories(run), min_period)
+  if not sites.is_empty() {
+    @postmortems.insert((service, now, run.id), Postmortem { instance, run, sites })
   }
 
   @runs.remove(key)
   @unswept.insert(run.id, now)
 }
 
-// Whether the suspects of a run that ended at `now` are saved, if it had any.
+// Whether these sites of a run that ended at `now` are saved, if there are any.
 spec fn State.has_postmortem(
   self,
   key: InstanceKey,
   run: Run,
   now: Moment,
-  suspects: [Suspect],
+  sites: [JudgedSite],
 ) -> Bool {
-  suspects.is_empty()
+  sites.is_empty()
     or (@postmortems.row((key.0, now, run.id)) is some(saved)
       and saved.instance == key.1
       and saved.run == run
-      and saved.suspects == suspects)
+      and saved.sites == sites)
 }
 
 spec fn State.keeps_postmortems_of(self, before: State) -> Bool {
@@ -225,7 +225,7 @@ pub fn State.end_if_silent(
         key,
         was,
         now,
-        postmortems.suspects_in((old @heaps).histories(was), min_period),
+        postmortems.sites_to_keep((old @heaps).histories(was), min_period),
       )
   } else {
     identical(self, old self)
