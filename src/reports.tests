@@ -348,6 +348,18 @@ test "a small first period counts for just what it left" {
   expect verdict_and_growth(one_release([100, 300, 300, 300], 249)) == leaking
 }
 
+// ## A postmortem's other sites
+
+test "a leak that's warming when its run crashes is in the postmortem" {
+  var state = cart_run(slowed(after: 168, hours: 313))
+  send(edit state, Hello { ..cart, run: "r2" }, [])
+  names = ["verdict", "growth_per_day", "samples", "live", "left"]
+  expect ask(state, "POSTMORTEM shop").map(line => fields(line, names)) == [
+    "verdict=warming growth_per_day=0 samples=313 live=226000000"
+      + " left=35000000,35000000,34000000,35000000,31400000,13600000,14000000,14000000",
+  ]
+}
+
 // ## A simulated service
 
 const day = 24 * hour
