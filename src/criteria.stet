@@ -1,6 +1,6 @@
 // README.md's definitions, for claims to use. They repeat its numbers, and call none of the code
 // that they judge, so that a slip there can't change them too.
-import ./findings { History, Released }
+import ./findings { Finding, History, Released }
 import ./trends { Survivor, Trend }
 
 // ## Verdicts
@@ -54,6 +54,14 @@ pub spec fn is_steady(trend: Trend) -> Bool {
   every least in trend.left {
     every most in trend.left { 4 * least > 3 * most }
   }
+}
+
+// ## Postmortems
+
+pub spec fn held(finding: Finding) -> Int { finding.live_bytes - finding.startup_bytes }
+
+pub spec fn may_hide_leak(finding: Finding) -> Bool {
+  finding.verdict is :warming | :cycling | :settled and held(finding) > 0
 }
 
 // ## Periods
