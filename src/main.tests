@@ -157,6 +157,14 @@ test "a run ends after a day of silence, and leaves a postmortem" {
   })
 }
 
+test "a silent run leaves a postmortem even if it had no suspects" {
+  scenarios.run(main, settings: ["--listen", "127.0.0.1:8090", "--forget-after", "1m"], () => {
+    _ = send("web-1", "HELLO shop web-1 first 0\nALLOC 1 1 a 8 1 cart.c:9\nTICK 2 36000000")
+    wait(3m)
+    expect send("dev", "POSTMORTEM shop").starts_with("OK 1\ninstance=web-1 verdict=settled")
+  })
+}
+
 test "a run is ended only once it has been silent for all of --forget-after" {
   scenarios.run(main, settings: ["--listen", "127.0.0.1:8090", "--forget-after", "1h"], () => {
     _ = send("web-1", "HELLO shop web-1 first 0")

@@ -256,10 +256,10 @@ test "a full cache that keeps its popular entries is cycling" {
       + " left=100000000,0,0,2000000,5000000,6000000,6000000,5000000"
 }
 
-test "a full cache isn't in the postmortem" {
+test "a full cache is in the postmortem, but not as a suspect" {
   var state = cache_run(full_cache())
   send(edit state, Hello { ..cart, run: "r2" }, [])
-  expect ask(state, "POSTMORTEM shop") == []
+  expect ask(state, "POSTMORTEM shop").map(line => fields(line, ["verdict"])) == ["verdict=cycling"]
 }
 
 test "a full cache is still cycling after a gap" {
@@ -358,6 +358,41 @@ test "a leak that's warming when its run crashes is in the postmortem" {
     "verdict=warming growth_per_day=0 samples=313 live=226000000"
       + " left=35000000,35000000,34000000,35000000,31400000,13600000,14000000,14000000",
   ]
+}
+
+// The postmortem of a run of ten hours, in which each sample has an uptime, a size and a site.
+fn postmortem_of(samples: [(Int, Int, Str)]) -> List<Text> {
+  var state = State(), lines = List<Text>()
+  for i, (uptime, size, site) in samples {
+    lines.push("ALLOC {i + 1} {uptime} {i} {size} 1000 {site}")
+  }
+
+  send(edit state, cart, lines + ["TICK {lines.size + 1} {10 * hour}"])
+  send(edit state, Hello { ..cart, run: "r2" }, [])
+  ask(state, "POSTMORTEM shop").map(line => fields(line, ["verdict", "growth_per_day", "site"]))
+}
+
+test "after its suspects, a postmortem has the five sites that hold most from after startup" {
+  var samples: List<(Int, Int, Str)> = [(1_000, 9_000, "a")]
+  for i, site in ["a", "b", "c", "d", "e", "f", "g"] {
+    samples.push((hour, [10, 20, 30, 40, 50, 30, 20][i], site))
+  }
+
+  for hours in 1..=10 { samples.push((hours * hour, 1, "x")) }
+  samples.push((10 * hour, 9_000, "h"))
+  expect postmortem_of(samples)
+    == ["verdict=leak growth_per_day=24000 site=x"]
+      + ["e", "d", "c", "f", "b"].map(site => "verdict=settled growth_per_day=0 site={site}")
+}
+
+test "sites that hold the same amount go in byte order, whichever came first" {
+  lines = postmortem_of(["é", "z", "a9", "a10", "a", "Z"].map(site => (hour, 1, site)))
+  expect lines.map(line => fields(line, ["site"]))
+    == ["site=Z", "site=a", "site=a10", "site=a9", "site=z"]
+}
+
+test "a site that holds no bytes from after startup isn't in the postmortem" {
+  expect postmortem_of([(1_000, 9, "startup"), (1_000, 9, "settled"), (hour, 0, "settled")]) == []
 }
 
 // ## A simulated service
