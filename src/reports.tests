@@ -348,6 +348,32 @@ test "a small first period counts for just what it left" {
   expect verdict_and_growth(one_release([100, 300, 300, 300], 249)) == leaking
 }
 
+// ## A cache that's filled at startup
+
+// It has 168 entries, and replaces one an hour for 100 hours.
+fn prefilled_cache(is_released: Bool, has_leak: Bool = false) -> State {
+  var state = State()
+  var lines = List.filled_by(168, i => "ALLOC {i + 1} 1000 {i + 1} 1000 1000 x")
+  for hours in 1..=100 {
+    uptime = hours * hour
+    if is_released { lines.push("FREE {lines.size + 1} {uptime} {hours}") }
+    lines.push("ALLOC {lines.size + 1} {uptime} {hours} 1000 1000 x")
+    if has_leak {
+      lines.push("ALLOC {lines.size + 1} {uptime} {1_000 + hours} 10000 1000 x")
+    }
+  }
+
+  send(edit state, cart, lines + ["TICK {lines.size + 1} {100 * hour}"])
+  state
+}
+
+test "a cache that's filled at startup is cycling, whether it releases or overwrites its entries" {
+  state = prefilled_cache(is_released: each(true, false))
+  expect ask(state, "SUSPECTS shop") == []
+  expect ask(state, "SITES shop")
+    == ["verdict=cycling growth_per_day=0 instances=1/1 live=168000000 uncertain=0 site=x"]
+}
+
 // ## A postmortem's other sites
 
 test "a leak that's warming when its run crashes is in the postmortem" {
