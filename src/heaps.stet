@@ -75,12 +75,12 @@ pub spec fn Heaps.reflects(self, run: RunId, event: Event) -> Bool {
   }
 }
 
-// The object that an event ends, if its lifetime is evidence of a cache: it's known, it began after
-// startup, and it lasted a minute or more. `run` is already past the event.
+// The object that an event ends, if its lifetime is evidence of a cache: it's known, and it lasted
+// a minute or more. `run` is already past the event.
 spec fn Heaps.expired_by(self, run: Run, event: Event) -> Object? {
   object = try @objects.row((run.id, try event.address()))
   is_known = event.action is :release(_) or not run.is_uncertain(object.sequence)
-  if is_known and run.startup < object.born <= event.uptime - 60_000 { object } else { none }
+  if is_known and object.born <= event.uptime - 60_000 { object } else { none }
 }
 
 // Applies an event to a run and its objects, unless the run is already past it.

@@ -374,6 +374,22 @@ test "a cache that's filled at startup is cycling, whether it releases or overwr
     == ["verdict=cycling growth_per_day=0 instances=1/1 live=168000000 uncertain=0 site=x"]
 }
 
+type StartupUptime = Int where 0 <= it <= 600_000
+
+test "a cache that's full by the end of startup is never a suspect as it goes round" (
+  filled_at: StartupUptime,
+  size: CacheSize,
+  interval: MissInterval,
+) {
+  var state = State()
+  send(edit state, cart, List.filled_by(size, i => "ALLOC {i + 1} {filled_at} {i} 10 1 cache"))
+  for miss in 1..=3 * size {
+    uptime = cart.startup + miss * interval
+    send(edit state, cart, ["ALLOC {size + miss} {uptime} {miss % size} 10 1 cache"])
+    expect ask(state, "SUSPECTS shop") == []
+  }
+}
+
 // ## A postmortem's other sites
 
 test "a leak that's warming when its run crashes is in the postmortem" {
