@@ -1,13 +1,11 @@
 # Notes
 
 ## Open questions
-1. **Should releases around a gap be judged both ways, as survivors are?** Today a `FREE` of an uncertain object counts toward `cycling` at that object's age and size, though its address may have been reused in the gap. One such release hid a steady leak for a week. A lost release never counts, so a cache whose nightly flush always falls in a gap is a `leak` for 14 hours a day, where it would be `cycling`. Judging both ways would call both `uncertain`, but would also make ordinary caches suspects after gaps.
-2. **Should a run that the collector doesn't remember be able to end a live one?** Today any unknown name is a restart, and ending a run for silence forgets all of the instance's names. So if a frozen process wakes after `--forget-after`, it ends its successor's run, and the successor gets `ERR ended` until it restarts. So does a first `HELLO` that arrives after the successor's. A start time in `HELLO` would settle both.
-3. **Should releasing startup memory count toward `cycling`?** Today it doesn't, so that it can't hide a leak. But a cache that's filled at startup and never grows is then a `leak` until it has replaced all of its first entries. With one round a week, that lasted seven days.
-4. **Should postmortems and reports have quotas?** Today they don't. Postmortems stay for 90 days, so a run with thousands of suspects that restarts often can fill the memory. A report is built whole, so a few slow readers of large ones can use up the room that's kept for reports and restarts, whose connections are then reset.
+1. **Should a run that the collector doesn't remember be able to end a live one?** Today any unknown name is a restart, and ending a run for silence forgets all of the instance's names. So if a frozen process wakes after `--forget-after`, it ends its successor's run, and the successor gets `ERR ended` until it restarts. So does a first `HELLO` that arrives after the successor's. A start time in `HELLO` would settle both.
+2. **Should postmortems and reports have quotas?** Today they don't. Postmortems stay for 90 days, so a run with thousands of suspects that restarts often can fill the memory. A report is built whole, so a few slow readers of large ones can use up the room that's kept for reports and restarts, whose connections are then reset.
 
 ## Rules that must always hold
-1. Memory that was allocated only at startup is never called a leak, and never makes a site one.
+1. Memory that was allocated only at startup is never called a leak. Alive or released, it never makes a site a suspect.
 2. A reused address is a new object, with nothing of the old one's age, size, site or uncertainty.
 3. A restart ends all of that instance's objects, and nobody else's.
 4. An object whose release could have fallen in a gap is marked uncertain, and nothing is called a leak on the strength of such objects.

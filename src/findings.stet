@@ -253,8 +253,8 @@ fn releases_old_objects(trend: Trend, released: [Released]) -> Bool {
 
 // ## What a verdict doesn't depend on
 
-// **Startup.** Adding or removing startup memory never changes whether a site is a suspect, or how
-// fast it grows.
+// **Startup.** Adding or removing startup survivors never changes whether a site is a suspect, or
+// how fast it grows.
 pub proof fn startup_memory_is_ignored(a: History, b: History, min_period: Period) {
   require criteria.after_startup(a) == criteria.after_startup(b)
   require a.uptime == b.uptime and a.released == b.released
@@ -264,6 +264,19 @@ pub proof fn startup_memory_is_ignored(a: History, b: History, min_period: Perio
   }
 
   claim examine(a, min_period).trend == examine(b, min_period).trend
+}
+
+// Nor can releasing them make it one, since no release that's added to a site's history can.
+pub proof fn releases_make_no_suspect(fewer: History, more: History, min_period: Period) {
+  require criteria.after_startup(fewer) == criteria.after_startup(more)
+  require fewer.uptime == more.uptime
+  require every age: Int {
+    criteria.released_from(fewer.released, age) <= criteria.released_from(more.released, age)
+  }
+
+  claim if examine(more, min_period).verdict.is_suspect {
+    examine(fewer, min_period).verdict.is_suspect
+  }
 }
 
 // **Gaps.** A leak would still be one if all of its uncertain objects were gone.

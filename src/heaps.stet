@@ -188,7 +188,7 @@ fn Heaps.site_id(edit self, run: RunId, site: Site) -> SiteId {
 
 fn Heaps.note_release(edit self, run: Run, object: Object) {
   age = run.uptime - object.born
-  if age < units.shortest_period or object.born <= run.startup { return }
+  if age < units.shortest_period { return }
   key = (run.id, object.site, rounded_age(age))
   @released.put(key, (@released.get(key) else 0) + object.bytes)
 }
