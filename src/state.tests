@@ -1,4 +1,5 @@
-import ./helpers { ask, fields, hour, now, send, web_1, web_2 }
+import ./helpers { ask, fields, hour, hourly_leaks, now, send, web_1, web_2 }
+import ./findings
 
 // Each live object of an instance as BYTES@BORN, in order of address, with a ? if it's uncertain.
 fn State.alive(self, hello: Hello) -> List<Text> {
@@ -221,5 +222,70 @@ test "two instances' live objects and reports agree with a plain model" (
     if step is :sweep { state.remove_some_ended_objects() }
     for i in 0..2 { expect state.alive(hellos[i]) == models[i].alive() }
     for place in Place.all { expect_reports_on(place, state, models) }
+  }
+}
+
+// ## The quota of postmortems
+
+type Service = shop | shop2
+type FewSites = Int where 0 <= it <= 3
+
+// These add up to just under the quota, just on it and just over it.
+table Bulk      | lines: Size {
+  one           | 1
+  under_quarter | 4_999
+  quarter       | 5_000
+  under_half    | 9_999
+  half          | 10_000
+}
+
+// `inherit` puts in a postmortem as old data would have it, with no regard for the quota.
+type Ending = inherit(Bulk) | restart(FewSites) | silence(FewSites)
+
+// The quota in README.md's words, for postmortems with so many lines each.
+fn drop_oldest(edit kept: List<(PostmortemKey, Int)>, service: Name, new_lines: Int) {
+  while kept.sum(((key, lines)) => if key.0 == service { lines } else { 0 }) + new_lines > 20_000 {
+    oldest = kept.filter(((key, _)) => key.0 == service).min()
+    kept.retain(each => each != oldest)
+  }
+}
+
+// Each ending has its own time, so the clock goes back as well as forward.
+test "however runs end, a service drops just its oldest postmortems, and no more than it must" (
+  endings: List<(Service, u8, Ending)>,
+) {
+  finding = findings.examine(findings.History { startup: 0, uptime: 0 }, hour)
+  var state = State(), kept = List<(PostmortemKey, Int)>()
+  for i, (service, minutes, ending) in endings {
+    (hello, at) =
+      (Hello { ..web_1, service: service.name, instance: "web-{i}" }, now + 1m * minutes)
+    run = state.greet(hello, now, hour)
+    key: PostmortemKey = (hello.service, at, run.id)
+    match ending {
+      :inherit(bulk) => {
+        sites = List.filled(bulk.lines, JudgedSite { site: "x", finding })
+        state.postmortems.insert(key, Postmortem { instance: hello.instance, run, sites })
+        kept.push((key, bulk.lines))
+      }
+      :restart(sites) | :silence(sites) => {
+        send(edit state, hello, hourly_leaks([("a", 1), ("b", 1), ("c", 1)][..sites]))
+        if ending is :restart(_) {
+          _ = state.greet(Hello { ..hello, run: "second" }, at, hour)
+        } else {
+          state.end_if_silent(hello.key(), now, at, hour)
+        }
+
+        if sites > 0 {
+          drop_oldest(edit kept, hello.service, sites)
+          kept.push((key, sites))
+        }
+      }
+    }
+
+    expect state.postmortems.all().keys() == kept.map(each => each.0).sorted()
+  }
+
+  for (key, lines) in kept {
+    expect state.postmortems.read(key, saved => saved.sites.size) == lines
   }
 }
