@@ -2,7 +2,6 @@
 
 ## Open questions
 1. **Should a run that the collector doesn't remember be able to end a live one?** Today any unknown name is a restart, and ending a run for silence forgets all of the instance's names. So if a frozen process wakes after `--forget-after`, it ends its successor's run, and the successor gets `ERR ended` until it restarts. So does a first `HELLO` that arrives after the successor's. A start time in `HELLO` would settle both.
-2. **Should postmortems and reports have quotas?** Today they don't. Postmortems stay for 90 days, so a run with thousands of suspects that restarts often can fill the memory. A report is built whole, so a few slow readers of large ones can use up the room that's kept for reports and restarts, whose connections are then reset.
 
 ## Rules that must always hold
 1. Memory that was allocated only at startup is never called a leak. Alive or released, it never makes a site a suspect.
@@ -14,11 +13,12 @@
 7. A site that has stopped slowing, as README.md defines it, is never called warming. One whose newer periods leave little enough for `warming`, and that hasn't stopped slowing, is no suspect, if that holds both with and without its uncertain objects.
 8. A site that's cycling, both with and without its uncertain objects, is no suspect, however much its first period holds.
 9. The limit on what the first period counts for never makes a site a suspect, and never changes the verdict or growth of one that has released nothing.
+10. A postmortem has all of its run's suspects, and is kept whole and unedited until its age or its own service's quota removes it.
 
 ## Other rules
 - Each instance says how long its startup lasts.
 - A reporting gap is a jump in an instance's event numbers. A broken connection isn't one if the instance sends the missing events afterward.
-- A run's last suspects outlive a restart, in a report apart from that on live objects. A saved postmortem is never judged again.
+- A postmortem's age goes by the collector's clock when its run ended, for the quota as for the 90 days. Of two that ended at the same moment, the run that began first is the older.
 - A cache that still fills at a steady pace is a suspect until it slows, stops or evicts. It's one again if it then stops slowing.
 - A site that's warming with its uncertain objects, but has stopped slowing and leaks without them, is `uncertain`, and so a suspect. Its `left` then shows the periods without them.
 - The events before a refused line are saved, so the next `HELLO` shows which one was refused. An instance that skips it makes a gap.

@@ -1,10 +1,11 @@
 // The reports that developers read. Each is a list of lines, made of `name=value` fields.
+import ./archives { PostmortemKey }
 import ./findings { Finding, Verdict }
 import ./postmortems { JudgedSite, Postmortem }
 import ./protocol { Query }
 import ./rejection { Rejection }
 import ./runs { InstanceKey, Run }
-import ./state { PostmortemKey, State }
+import ./state { State }
 import ./units { Name, Period, Site }
 import ./walks
 

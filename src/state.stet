@@ -1,6 +1,7 @@
 // The stored data, and the changes that can be made to it.
 import server/saved_state
 import server/store
+import ./archives { Archive, PostmortemKey }
 import ./events { Event }
 import ./heaps { Heaps }
 import ./postmortems { JudgedSite, Postmortem }
@@ -10,14 +11,11 @@ import ./units { Name, Period }
 
 const max_instances = 10_000
 
-// A service, when its run ended, and which run that was.
-pub type PostmortemKey = (Name, Moment, RunId)
-
 pub type State {
   // The current run of each instance.
   pub readonly runs: store.Table<InstanceKey, Run> = store.Table(),
   pub readonly heaps: Heaps = Heaps(),
-  pub readonly postmortems: store.Table<PostmortemKey, Postmortem> = store.Table(),
+  pub readonly postmortems: Archive = store.Table(),
   // When each run ended whose rows are still in `heaps`. They're too many to remove in one change.
   unswept: store.Table<RunId, Moment> = store.Table(),
   last_run_id: RunId = 0,
@@ -117,7 +115,8 @@ pub fn State.greet(edit self, hello: Hello, now: Moment, min_period: Period) -> 
   // The run that it replaces can't come back, and leaves its suspects in a postmortem.
   claim if succeeds and (old @runs).row(hello.key()) is some(was) and was.name != hello.run {
     result.earlier_names.has(was.name)
-      and @has_postmortem(
+      and @adds_postmortem(
+        old self,
         hello.key(),
         was,
         now,
@@ -137,7 +136,8 @@ pub fn State.greet(edit self, hello: Hello, now: Moment, min_period: Period) -> 
   }
 
   claim @runs.differs_only_at(old @runs, hello.key()) and identical(@heaps, old @heaps)
-  claim @keeps_postmortems_of(old self)
+  claim identical(@postmortems, old @postmortems)
+    or (succeeds and (old @runs).row(hello.key()) is some(was) and was.name != hello.run)
 
   known = @runs.get(hello.key()) else {
     if @runs.size() >= max_instances { fail Rejection.full }
@@ -171,7 +171,8 @@ fn State.begin_run(edit self, hello: Hello, now: Moment, take earlier_names: Lis
 }
 
 fn State.end_run(edit self, key: InstanceKey, run: Run, now: Moment, min_period: Period) {
-  claim @has_postmortem(
+  claim @adds_postmortem(
+    old self,
     key,
     run,
     now,
@@ -181,6 +182,7 @@ fn State.end_run(edit self, key: InstanceKey, run: Run, now: Moment, min_period:
   (service, instance) = key
   sites = postmortems.sites_to_keep(@heaps.histories(run), min_period)
   if not sites.is_empty() {
+    archives.make_room(edit @postmortems, service, sites.size)
     @postmortems.insert((service, now, run.id), Postmortem { instance, run, sites })
   }
 
@@ -188,25 +190,26 @@ fn State.end_run(edit self, key: InstanceKey, run: Run, now: Moment, min_period:
   @unswept.insert(run.id, now)
 }
 
-// Whether these sites of a run that ended at `now` are saved, if there are any.
-spec fn State.has_postmortem(
+// Whether these sites of a run that ended at `now` are saved, if there are any, and the postmortems
+// from `before` are kept unless the quota needed their room.
+spec fn State.adds_postmortem(
   self,
+  before: State,
   key: InstanceKey,
   run: Run,
   now: Moment,
   sites: [JudgedSite],
 ) -> Bool {
-  sites.is_empty()
-    or (@postmortems.row((key.0, now, run.id)) is some(saved)
-      and saved.instance == key.1
-      and saved.run == run
-      and saved.sites == sites)
-}
-
-spec fn State.keeps_postmortems_of(self, before: State) -> Bool {
-  every key: PostmortemKey {
-    before.postmortems.row(key) is none or @postmortems.row(key) == before.postmortems.row(key)
-  }
+  if sites.is_empty() { return identical(@postmortems, before.postmortems) }
+  added: PostmortemKey = (key.0, now, run.id)
+  @postmortems.row(added) is some(saved)
+    and saved.instance == key.1
+    and saved.run == run
+    and saved.sites == sites
+    and any kept: Archive {
+      archives.drops_only_for_room(before.postmortems, kept, key.0, sites.size)
+        and @postmortems.differs_only_at(kept, added)
+    }
 }
 
 // Ends an instance's run, unless it has been heard from since `heard_at`.
@@ -220,8 +223,8 @@ pub fn State.end_if_silent(
   claim if (old @runs).row(key) is some(was) and was.heard_at == heard_at {
     @runs.row(key) is none
       and @runs.differs_only_at(old @runs, key)
-      and @keeps_postmortems_of(old self)
-      and @has_postmortem(
+      and @adds_postmortem(
+        old self,
         key,
         was,
         now,
@@ -355,3 +358,9 @@ pub fn State.remove_some_ended_objects(edit self) {
 }
 
 pub fn State.remove_postmortem(edit self, key: PostmortemKey) { @postmortems.remove(key) }
+
+pub fn State.trim_postmortems(edit self, service: Name) {
+  claim archives.drops_only_for_room(old @postmortems, @postmortems, service, 0)
+
+  archives.make_room(edit @postmortems, service, 0)
+}

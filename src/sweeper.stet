@@ -1,10 +1,11 @@
 // Background work that keeps the store from growing forever.
 import tasks
 import server/rules
+import ./archives
 import ./attempts { Attempts }
 import ./runs { RunId }
 import ./state { database, State }
-import ./units { Period }
+import ./units { Name, Period }
 
 const sweep_interval = 1m
 const keep_postmortems_for = 24h * 90
@@ -19,6 +20,7 @@ pub fn sweep_until_canceled(forget_after: Duration, min_period: Period) {
     silences = current_silences(silences)
     {
       // Removals come first, since ending a run needs room for its postmortem.
+      trim_postmortems()
       remove_ended_objects()
       remove_old_postmortems()
       end_silent_runs(silences, forget_after, min_period)
@@ -50,6 +52,18 @@ fn end_silent_runs(silences: Map<RunId, Silence>, forget_after: Duration, min_pe
 fn remove_ended_objects() {
   while database.state().has_ended_objects() {
     free_space((state, _) => state.remove_some_ended_objects())
+  }
+}
+
+// Only data from before there was a quota can be over it.
+fn trim_postmortems() {
+  var services = Set<Name>()
+  for row in database.state().postmortems.all() { services.add(row.key().0) }
+
+  for service in services {
+    while not archives.has_room(database.state().postmortems, service, 0) {
+      free_space((state, _) => state.trim_postmortems(service))
+    }
   }
 }
 

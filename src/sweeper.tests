@@ -1,6 +1,9 @@
 import system { FakeDisk }
 import server/saved_state
-import ./helpers { hour, hourly_leaks, send, web_1 }
+import server/store
+import ./archives { PostmortemKey }
+import ./findings { Finding, History }
+import ./helpers { ask, hour, hourly_leaks, send, web_1 }
 import ./runs { Hello }
 
 with Fs, Disk, FileInfo, FileControl = FakeDisk.new()
@@ -15,5 +18,53 @@ test "a replaced run's objects are gone after the next sweep, and its successor'
 
     tasks.limit_waits(90s, () => sweep_until_canceled(24h, hour))
     expect database.state().heaps.objects.all().values().map(object => object.bytes) == [16]
+  }
+}
+
+// ## Data from before the quota of postmortems
+
+data OldRun { id: RunId, name: Name, startup: Int, heard_at: Moment }
+data OldSuspect { site: Text, finding: Finding }
+data OldPostmortem { instance: Name, run: OldRun, suspects: List<OldSuspect> }
+type OldState { postmortems: store.Table<PostmortemKey, OldPostmortem> = store.Table() }
+
+OldState is store.Tables
+
+OldState is saved_state.Stored {
+  fn rules(_before: OldState, _after: OldState, edit _tx: saved_state.Tx) {}
+}
+
+// Saves a postmortem with each number of lines, oldest first.
+fn save_old_postmortems(service: Name, sizes: [Size]) {
+  old_database = saved_state.Database<OldState>.new()
+  suspect = OldSuspect {
+    site: "x",
+    finding: findings.examine(History { startup: 0, uptime: 0 }, hour),
+  }
+
+  with saved_state.Store = old_database.open_in("data") {
+    old_database.change(rules.no_caller(), (state, tx) => {
+      for id, size in sizes {
+        run = OldRun { id, name: "r{id}", startup: 0, heard_at: tx.now }
+        saved = OldPostmortem { instance: "web-1", run, suspects: List.filled(size, suspect) }
+        state.postmortems.insert((service, tx.now, id), saved)
+      }
+    })
+  }
+}
+
+test "old data is cut down to the quota by the first sweep, and what stays is unchanged" {
+  save_old_postmortems("mail", [10_000, 10_000])
+  save_old_postmortems("shop", List.filled(10_001, 1) + [2, 9_999, 10_000])
+  save_old_postmortems("wiki", [1, 10_000, 10_000])
+  with saved_state.Store = database.open_in("data") {
+    expected = [("mail", 20_000), ("shop", 19_999), ("wiki", 20_000)].map(((service, lines)) => {
+      (service, copy ask(database.state(), "POSTMORTEM {service}")[..lines])
+    })
+
+    tasks.limit_waits(90s, () => sweep_until_canceled(24h, hour))
+    for (service, lines) in expected {
+      expect ask(database.state(), "POSTMORTEM {service}") == lines
+    }
   }
 }
