@@ -3,9 +3,9 @@
 import exec
 import net
 import tasks
-import ./client { exchange, expect_report, expect_start, hour, long_site }
-
-const uptime = 100 * hour
+import ./client {
+  exchange, expect_report, expect_start, fill_memory, hour, long_site, send_run, uptime,
+}
 
 // What a run has the most of. Each of its sites leaks.
 table Shape | events: Size | sites: Size {
@@ -34,31 +34,6 @@ fn Shape.event(self, number: Int) -> Text {
   "ALLOC {number} {born} {number} 1 1 {@site(number)}"
 }
 
-// Sends a run's first events, each made from its number, and returns the reply to a last TICK.
-fn send_run(port: net.Port, service: Str, count: Size, event: fn(Int) -> Text) -> Text {
-  events = List.filled_by(count, i => event(i + 1)).join("\n")
-  exchange(port, "HELLO {service} web first 0\n{events}\nTICK {count + 1} {uptime}", 2)[1]
-}
-
-// Each round adds about 8 MB.
-fn fill_memory(port: net.Port) {
-  for round in 0..100 {
-    replies = tasks.map_index(16, i => {
-      send_run(port, "filler-{round}-{i}", 500, n => "ALLOC {n} 1 {n} 1 1 {long_site(n)}")
-    })
-
-    if replies.any(reply => reply.starts_with("ERR down")) {
-      if round < 10 {
-        panic("events were refused while there was plenty of memory")
-      }
-
-      return
-    }
-  }
-
-  panic("memory never filled up")
-}
-
 fn expect_service(port: net.Port, shape: Shape) {
   service = shape.name
   expect_report(port, "SUSPECTS {service}", shape.sites, "verdict=leak ")
@@ -78,7 +53,7 @@ fn main() {
     over_quota = "HELLO objects web first 0\nALLOC 500002 {uptime} 0 1 1 site-0"
     expect_start(exchange(port, over_quota, 2)[1], "ERR full")
 
-    fill_memory(port)
+    fill_memory(port, min_rounds: 10)
     for shape in Shape.all { expect_service(port, shape) }
   })
 }
