@@ -154,5 +154,7 @@ fn postmortem(state: State, service: Name) -> List<Text> {
 }
 
 fn postmortem_line(ended: Postmortem, judged: JudgedSite) -> Text {
-  "{evidence_line(ended.instance, ended.run, judged.finding)} site={judged.site}"
+  var line = "{evidence_line(ended.instance, ended.run, judged.finding)} site={judged.site}"
+  line.shrink_to_fit()  // The largest report has no memory to spare.
+  line
 }

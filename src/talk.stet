@@ -89,9 +89,15 @@ fn serve_requests(edit connection: listener.Connection, min_period: Period) {
 fn send_report(edit connection: listener.Connection, query: protocol.Query, min_period: Period) {
   connection.flush()
 
-  // A report reads all of a service's objects, so it lets other connections go on meanwhile.
+  // A report reads all of a service's objects, so it lets other connections go on meanwhile. That
+  // costs a copy of its lines, so POSTMORTEM, which is long but quick, is built here.
   snapshot = database.state()
-  lines = cores.compute(() => reports.answer(snapshot, query, min_period)) else fail Rejection.down
+  lines = if query is :postmortem(_) {
+    reports.answer(snapshot, query, min_period)
+  } else {
+    cores.compute(() => reports.answer(snapshot, query, min_period)) else fail Rejection.down
+  }
+
   connection.send("OK {lines.size}\n")
   for chunk in lines.chunks(100) { connection.send(chunk.join("\n") + "\n") }
 }
