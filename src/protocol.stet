@@ -2,7 +2,7 @@
 import ./events { Action, Event }
 import ./rejection { Rejection }
 import ./runs { Hello }
-import ./units { Bytes, Millis, Name, Sequence, Site }
+import ./units { Bytes, Millis, Name, Sequence, Site, StartTime }
 
 pub type Query =
   | instances
@@ -16,12 +16,10 @@ pub type Request = hello(Hello) | event(Event) | query(Query)
 pub fn parse(line: [u8]) -> Request {
   text = line.utf8() else fail Rejection.invalid
   match text.words().list() {
-    ["HELLO", service, instance, run, startup] => :hello(Hello {
-      service: parse_name(service),
-      instance: parse_name(instance),
-      run: parse_name(run),
-      startup: parse_millis(startup),
-    })
+    ["HELLO", service, instance, run, startup] => hello(service, instance, run, startup, none)
+    ["HELLO", service, instance, run, startup, started] => {
+      hello(service, instance, run, startup, parse_number(started))
+    }
     ["ALLOC", sequence, uptime, address, size, weight, _, ..] => {
       site = parse_site(after_words(text, 6))
       event(sequence, uptime, :allocate(parse_address(address), parse_bytes(size, weight), site))
@@ -41,6 +39,16 @@ pub fn parse(line: [u8]) -> Request {
 
 // Parses the AUTH line that begins a connection to a collector that has tokens.
 pub fn parse_token(line: [u8]) -> Text? { (try line.utf8()).strip_prefix("AUTH ") }
+
+fn hello(service: Str, instance: Str, run: Str, startup: Str, started: StartTime?) -> Request {
+  :hello(Hello {
+    service: parse_name(service),
+    instance: parse_name(instance),
+    run: parse_name(run),
+    startup: parse_millis(startup),
+    started,
+  })
+}
 
 fn event(sequence: Str, uptime: Str, take action: Action) -> Request {
   :event(Event {

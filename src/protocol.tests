@@ -9,6 +9,14 @@ test "an address is the same however it's spelled" {
     == :event(Event { sequence: 1, uptime: 0, action: :release(0xab) })
 }
 
+test "a HELLO may end with a start time" {
+  hello = Hello { service: "shop", instance: "web", run: "first", startup: 5 }
+  started = each(0, Int.max_value())
+  expect parse("HELLO shop web first 5") == :hello(hello)
+  expect parse("HELLO shop web first 5 {started}") == :hello(Hello { ..hello, started })
+  expect parse("HELLO shop web first 5 {started} 1") fails :unknown
+}
+
 test "a line of the wrong shape isn't a command" {
   expect parse(each("", "tick 1 0", "TICK 1", "FREE 1 0 a b", "ALLOC 1 0 a 8 1")) fails :unknown
 }
@@ -17,6 +25,9 @@ test "a field that's malformed or out of range is refused" {
   for line in [
     "HELLO shop wéb first 0",
     "HELLO shop web first -1",
+    "HELLO shop web first 0 soon",
+    "HELLO shop web first 0 -1",
+    "HELLO shop web first 0 9223372036854775808",
     "TICK 0 0",
     "TICK 9223372036854775807 0",
     "TICK 1 3155760000001",
@@ -39,7 +50,10 @@ test "a name may have 255 bytes, and a site 1,024" {
 }
 
 test "no line makes the parser panic" (rest: List<u8>) {
-  _ = parse(concat([each("", "HELLO a b c ", "FREE 1 1 ", "ALLOC 1 1 a 1 1 "), rest])) catch _ {
+  _ = parse(concat([
+    each("", "HELLO a b c ", "HELLO a b c 0 ", "FREE 1 1 ", "ALLOC 1 1 a 1 1 "),
+    rest,
+  ])) catch _ {
     return
   }
 }

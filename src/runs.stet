@@ -1,7 +1,7 @@
 // A run is one life of an instance's process, from its start to its restart.
 import ./events { Event }
 import ./rejection { Rejection }
-import ./units { Millis, Name, Sequence }
+import ./units { Millis, Name, Sequence, StartTime }
 
 const max_earlier_names = 16
 
@@ -9,7 +9,13 @@ const max_earlier_names = 16
 pub type RunId = Int
 
 // How a process introduces itself. It picks a new `run` name each time it starts.
-pub data Hello { service: Name, instance: Name, run: Name, startup: Millis }
+pub data Hello {
+  service: Name,
+  instance: Name,
+  run: Name,
+  startup: Millis,
+  started: StartTime? = none,
+}
 
 // A service's name, and that of one of its instances.
 pub type InstanceKey = (Name, Name)
@@ -26,6 +32,7 @@ pub data Run {
   last_lost: Int = 0,  // The number of the latest event that was skipped, or 0 if none was.
   gaps: Int = 0,
   earlier_names: List<Name> = [],  // Those of the instance's last few runs.
+  started: StartTime? = none,      // From the HELLO that began it.
 } where 0 <= last_lost <= last_sequence
 
 // The names that the instance's next run has to refuse.

@@ -109,7 +109,10 @@ pub fn State.greet(edit self, hello: Hello, now: Moment, min_period: Period) -> 
   }
 
   claim if succeeds and (old self).is_valid() and (old @runs).row(hello.key())?.name != hello.run {
-    @heaps.has_nothing_of(result.id) and result.last_sequence == 0 and result.uptime == 0
+    @heaps.has_nothing_of(result.id)
+      and result.last_sequence == 0
+      and result.uptime == 0
+      and result.started == hello.started
   }
 
   // The run that it replaces can't come back, and leaves its suspects in a postmortem.
@@ -164,6 +167,7 @@ fn State.begin_run(edit self, hello: Hello, now: Moment, take earlier_names: Lis
     startup: hello.startup,
     heard_at: now,
     earlier_names,
+    started: hello.started,
   }
 
   @runs.put(hello.key(), run)

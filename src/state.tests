@@ -16,6 +16,14 @@ test "a run is resumed by its name, and another name is a restart" {
   expect state.greet(Hello { ..web_1, run: "second" }, now, hour).id != id
 }
 
+test "a run keeps the start time of the HELLO that began it, or has none" {
+  times: List<Int?> = [none, 1, 2]
+  (first, later) = (times[each(0..3)], times[each(0..3)])
+  var state = State()
+  _ = state.greet(Hello { ..web_1, started: first }, now, hour)
+  expect state.greet(Hello { ..web_1, started: later }, now, hour).started == first
+}
+
 test "at the quota a new instance is refused, and a known one can still restart" {
   var state = State()
   for i in 0..max_instances {

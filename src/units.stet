@@ -5,6 +5,9 @@ pub const ms_per_day = 86_400_000
 // A time since an instance's process started, or a length of time, of up to a century.
 pub type Millis = Int where 0 <= it <= 36_525 * ms_per_day
 
+// When a process started, in milliseconds since 1970, by its own machine's clock.
+pub type StartTime = Int where it >= 0
+
 pub const shortest_period = 60_000
 
 // The length of the periods that survivors are sorted into.
