@@ -113,6 +113,47 @@ test "events need a HELLO, and a run that hasn't ended" {
   })
 }
 
+const ended = "ERR ended this run has ended"
+
+// Says HELLO for web-1 on a new connection.
+fn greet(run: Str, started: Str = "") -> Text {
+  reply = send("greeting", "HELLO shop web-1 {run} 0 {started}")
+  close("greeting")
+  reply
+}
+
+test "a late HELLO is refused just if it started earlier, even after the collector restarts" {
+  with_server(() => {
+    expect greet("b", "2000") == "OK next=1"
+    expect greet("a", "1000") == ended
+    expect greet("b", "500") == "OK next=1"
+    power_loss()
+    start([])
+    expect greet("a", "1000") == ended
+
+    expect greet("c", "2000") == "OK next=1"
+    expect greet("b", "3000") == ended
+    expect greet("d") == "OK next=1"
+    expect greet("a", "1000") == "OK next=1"
+    for started in ["soon", "-1", "9223372036854775808"] {
+      expect greet("e", started).starts_with("ERR invalid")
+    }
+  })
+}
+
+test "a process that wakes after its run was ended for silence can't end its successor's" {
+  scenarios.run(main, settings: ["--listen", "127.0.0.1:8090", "--forget-after", "1m"], () => {
+    expect greet("a", "1000") == "OK next=1"
+    wait(3m)
+    expect send("dev", "INSTANCES") == "OK 0"
+
+    expect send("b", "HELLO shop web-1 b 0 2000\nALLOC 1 5 a 8 1 cart.c:9") == "OK next=1"
+    expect greet("a", "1000") == ended
+    expect send("b", "TICK 2 6") == "OK next=3"
+    expect fields(send("dev", "SITES shop"), ["live"]) == "live=8"
+  })
+}
+
 test "the events before a refused line are kept, and those after it aren't" {
   refused = each("FREE 2 4 a", "FREE 2 6 nowhere")
   with_server(() => {
