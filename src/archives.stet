@@ -28,6 +28,14 @@ pub fn has_room(archive: Archive, service: Name, lines: Size) -> Bool {
   lines_of(archive, service) + lines <= max_lines_per_service
 }
 
+pub fn add(edit archive: Archive, key: PostmortemKey, take postmortem: Postmortem) {
+  require not archive.has(key)
+
+  // Room comes first, since the new one would look oldest if the clock had been set back.
+  make_room(edit archive, key.0, postmortem.sites.size)
+  archive.insert(key, postmortem)
+}
+
 // Drops a service's oldest postmortems until `lines` more would fit. Data from before the quota may
 // have too many to drop in one change, and the sweeper then drops the rest.
 pub fn make_room(edit archive: Archive, service: Name, lines: Size) {

@@ -186,8 +186,7 @@ fn State.end_run(edit self, key: InstanceKey, run: Run, now: Moment, min_period:
   (service, instance) = key
   sites = postmortems.sites_to_keep(@heaps.histories(run), min_period)
   if not sites.is_empty() {
-    archives.make_room(edit @postmortems, service, sites.size)
-    @postmortems.insert((service, now, run.id), Postmortem { instance, run, sites })
+    archives.add(edit @postmortems, (service, now, run.id), Postmortem { instance, run, sites })
   }
 
   @runs.remove(key)
@@ -205,15 +204,11 @@ spec fn State.adds_postmortem(
   sites: [JudgedSite],
 ) -> Bool {
   if sites.is_empty() { return identical(@postmortems, before.postmortems) }
-  added: PostmortemKey = (key.0, now, run.id)
-  @postmortems.row(added) is some(saved)
+  @postmortems.row((key.0, now, run.id)) is some(saved)
     and saved.instance == key.1
     and saved.run == run
     and saved.sites == sites
-    and any kept: Archive {
-      archives.drops_only_for_room(before.postmortems, kept, key.0, sites.size)
-        and @postmortems.differs_only_at(kept, added)
-    }
+    and archives.drops_only_for_room(before.postmortems, @postmortems, key.0, sites.size)
 }
 
 // Ends an instance's run, unless it has been heard from since `heard_at`.
