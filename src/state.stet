@@ -7,7 +7,7 @@ import ./heaps { Heaps }
 import ./postmortems { JudgedSite, Postmortem }
 import ./rejection { Rejection }
 import ./runs { Hello, InstanceKey, Run, RunId }
-import ./units { Name, Period }
+import ./units { Name, Period, StartTime }
 
 const max_instances = 10_000
 
@@ -32,6 +32,11 @@ pub State is saved_state.Stored {
     proved require if before.is_valid() { after.is_valid() }
     proved require if before.is_valid() { after.follows(before) }
 
+    // A run is never replaced by one that started earlier.
+    proved require every key: InstanceKey {
+      not is_earlier(after.runs.row(key)?.started, before.runs.row(key)?.started)
+    }
+
     // A saved postmortem is never judged again.
     proved require every key: PostmortemKey {
       if before.postmortems.row(key) is some(was) and after.postmortems.row(key) is some(kept) {
@@ -39,6 +44,10 @@ pub State is saved_state.Stored {
       }
     }
   }
+}
+
+spec fn is_earlier(started: StartTime?, other: StartTime?) -> Bool {
+  started is some(first) and other is some(second) and first < second
 }
 
 // Each run is either new and empty, under an id that was never used, or goes on from `before`. Then
@@ -100,6 +109,11 @@ pub proof fn new_state_is_valid() { claim State.new().is_valid() }
 // Resumes the instance's run if `hello` names it. Any other name ends that run, and begins a new
 // one.
 pub fn State.greet(edit self, hello: Hello, now: Moment, min_period: Period) -> Run {
+  spec is_older = is_earlier(hello.started, (old @runs).row(hello.key())?.started)
+
+  // **Older processes.** One that started before the current run changes nothing at all.
+  claim if is_older { identical(self, old self) }
+
   // **Restarts.** An instance that gives another run name has no objects, and nobody else is
   // touched.
   claim if succeeds {
