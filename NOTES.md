@@ -1,7 +1,7 @@
 # Notes
 
 ## Open questions
-1. **Should a run that the collector doesn't remember be able to end a live one?** Today any unknown name is a restart, and ending a run for silence forgets all of the instance's names. So if a frozen process wakes after `--forget-after`, it ends its successor's run, and the successor gets `ERR ended` until it restarts. So does a first `HELLO` that arrives after the successor's. A start time in `HELLO` would settle both.
+1. **May a resuming `HELLO` with an earlier start time still correct `startup_ms`?** It has to get `OK`, but rule 11 says that it never changes the run. So today it doesn't correct `startup_ms`, and doesn't update when the run was heard from. The events that follow it count as usual.
 
 ## Rules that must always hold
 1. Memory that was allocated only at startup is never called a leak. Alive or released, it never makes a site a suspect.
@@ -14,6 +14,7 @@
 8. A site that's cycling, both with and without its uncertain objects, is no suspect, however much its first period holds.
 9. The limit on what the first period counts for never makes a site a suspect, and never changes the verdict or growth of one that has released nothing.
 10. A postmortem has all of its run's suspects, and is kept whole and unedited until its age or its own service's quota removes it.
+11. A `HELLO` whose start time is earlier than the current run's never ends or changes that run.
 
 ## Other rules
 - Each instance says how long its startup lasts.
@@ -26,8 +27,8 @@
 - A release of an unknown address is ignored.
 - An object stays uncertain until it's released, its address is reused or its run ends.
 - A silent instance is reported as of its latest event.
-- An instance's last 16 replaced runs get `ERR ended`, so that a dying process can't end its successor. They're forgotten if its current run is ended for silence.
-- A run that was ended for silence may come back, and starts with no objects. Silence counts only while the collector is up, and starts again when it restarts. An instance whose `HELLO` or events can't be saved isn't silent, but one that can't get a connection is.
-- A `HELLO` that resumes a run may correct its `startup_ms`. That applies to all of its live objects, but earlier releases aren't counted again.
+- An instance's last 16 replaced runs get `ERR ended` whatever their start time, so that a dying process can't end its successor. They're forgotten if its current run is ended for silence.
+- A run that was ended for silence may come back, and starts with no objects. Silence counts only while the collector is up, and starts again when it restarts. An instance whose `HELLO` or events can't be saved isn't silent, but one that can't get a connection is. Nothing from a replaced or older run breaks the current one's silence.
+- A `HELLO` that resumes a run may correct its `startup_ms`, unless it gives an earlier start time. That applies to all of its live objects, but earlier releases aren't counted again.
 - A report on an unknown service or site gets `ERR missing`, and not an empty list.
 - Every token may both send events and read reports, for any service.

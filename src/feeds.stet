@@ -24,7 +24,7 @@ pub fn Feed.open(hello: Hello, min_period: Period) -> Feed {
     if state.runs.has(hello.key()) { tx.allow_when_full() }
     state.greet(hello, tx.now, min_period)
   }) catch error.Error(failure) {
-    note_attempt(hello.key())
+    note_attempt(hello)
     fail failure
   }
 
@@ -48,7 +48,7 @@ pub fn Feed.save(edit self) {
   (saved, rejection) = database.change(rules.no_caller(), (state, tx) => {
     state.record(@key, @saved.id, @pending, tx.now)
   }) catch error.Error(failure) {
-    note_attempt(@key)
+    Attempts.note(@saved.id)
     fail failure
   }
 
@@ -57,8 +57,11 @@ pub fn Feed.save(edit self) {
   if rejection is some(reason) { fail reason }
 }
 
-fn note_attempt(key: InstanceKey) {
-  if database.state().runs.get(key) is some(run) { Attempts.note(run.id) }
+// An older process says nothing of whether the current one is alive.
+fn note_attempt(hello: Hello) {
+  if database.state().runs.get(hello.key()) is some(run) and not run.supersedes(hello) {
+    Attempts.note(run.id)
+  }
 }
 
 // The store would take objects until there was no room to judge them, and then no run could be

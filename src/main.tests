@@ -287,6 +287,26 @@ test "whatever troubles the collector, a run lasts just while its instance keeps
   })
 }
 
+test "an older process doesn't break the current run's silence, even while the disk is bad" {
+  trouble = each(Trouble.fine, Trouble.full_disk, Trouble.failing_disk)
+  scenarios.run(main, settings: ["--listen", "127.0.0.1:8090", "--forget-after", "5m"], () => {
+    _ = send("replaced", "HELLO shop web-1 a 0 1000")
+    _ = greet("b", "2000")
+    cause(trouble)
+    for minute in 1..=5 {
+      wait(1m)
+      _ = send("other {minute}", "HELLO mail web-{minute} first 0")  // This meets the fault.
+      expect greet("late", "1500").starts_with("ERR ")
+      if minute == 4 { expect send("replaced", "TICK 1 0").starts_with("ERR ") }
+    }
+
+    cause(:fine)
+    wait(2m)
+    expect send("dev", "SITES shop").starts_with("ERR missing")
+    expect greet("late", "1500") == "OK next=1"
+  })
+}
+
 test "with TOKENS set, nothing works without one" {
   token = "0123456789abcdef0123456789abcdef"
   scenarios.run(main, settings: ["--listen", "127.0.0.1:8090", "TOKENS=fleet:{token}"], () => {
@@ -320,6 +340,17 @@ test "events that race with a restart never reach the new run" {
       ),
     )
     expect send("new", "HELLO shop web-1 second 0\nSITES shop") == "OK next=1\nOK 0"
+  })
+}
+
+test "whichever way first HELLOs race, the process that started last has the run" {
+  with_server(() => {
+    replies = simulate(only: [], () => {
+      tasks.map_index(3, i => send("process-{i}", "HELLO shop web-1 run-{i} 0 {i}"))
+    })
+
+    expect replies[2] == "OK next=1"
+    expect send("process-2", "TICK 1 0") == "OK next=2"
   })
 }
 

@@ -41,6 +41,15 @@ pub fn Run.used_names(self) -> List<Name> {
   names.last_items(max_earlier_names)
 }
 
+pub fn Run.started_after(self, hello: Hello) -> Bool {
+  @started is some(own) and hello.started is some(other) and own > other
+}
+
+// Whether `hello` is from an older process, which mustn't end the run that has replaced it.
+pub fn Run.supersedes(self, hello: Hello) -> Bool {
+  hello.run != @name and (@earlier_names.has(hello.run) or @started_after(hello))
+}
+
 pub fn Run.next_sequence(self) -> Int { @last_sequence + 1 }
 
 // Moves the run on to a later event, and notes any gap before it.

@@ -107,7 +107,7 @@ pub proof fn new_state_is_valid() { claim State.new().is_valid() }
 // ## Runs
 
 // Resumes the instance's run if `hello` names it. Any other name ends that run, and begins a new
-// one.
+// one, unless it's from an older process.
 pub fn State.greet(edit self, hello: Hello, now: Moment, min_period: Period) -> Run {
   spec is_older = is_earlier(hello.started, (old @runs).row(hello.key())?.started)
 
@@ -119,7 +119,7 @@ pub fn State.greet(edit self, hello: Hello, now: Moment, min_period: Period) -> 
   claim if succeeds {
     @runs.row(hello.key()) == result
       and result.name == hello.run
-      and result.startup == hello.startup
+      and (is_older or result.startup == hello.startup)
   }
 
   claim if succeeds and (old self).is_valid() and (old @runs).row(hello.key())?.name != hello.run {
@@ -143,12 +143,14 @@ pub fn State.greet(edit self, hello: Hello, now: Moment, min_period: Period) -> 
 
   // One that gives the same name always resumes its run, just where it was.
   claim if (old @runs).row(hello.key()) is some(was) and was.name == hello.run {
-    succeeds and result == Run { ..was, startup: hello.startup, heard_at: now }
+    succeeds
+      and result
+        == if is_older { was } else { Run { ..was, startup: hello.startup, heard_at: now } }
   }
 
-  // Only a replaced run is refused, or an instance that's over the quota.
+  // Only a replaced or older run is refused, or an instance that's over the quota.
   claim fails == match (old @runs).row(hello.key()) {
-    some(was) => was.name != hello.run and was.earlier_names.has(hello.run)
+    some(was) => was.name != hello.run and (was.earlier_names.has(hello.run) or is_older)
     none => (old @runs).count_in(:all) >= 10_000
   }
 
@@ -161,14 +163,14 @@ pub fn State.greet(edit self, hello: Hello, now: Moment, min_period: Period) -> 
     return @begin_run(hello, now, [])
   }
 
+  if known.supersedes(hello) { fail Rejection.ended }
   if known.name == hello.run {
+    if known.started_after(hello) { return known }
     resumed = Run { ..known, startup: hello.startup, heard_at: now }
     @runs.put(hello.key(), resumed)
     return resumed
   }
 
-  // A process that reconnects as it shuts down mustn't end the run that has replaced it.
-  if known.earlier_names.has(hello.run) { fail Rejection.ended }
   @end_run(hello.key(), known, now, min_period)
   @begin_run(hello, now, known.used_names())
 }

@@ -24,6 +24,13 @@ test "a run keeps the start time of the HELLO that began it, or has none" {
   expect state.greet(Hello { ..web_1, started: later }, now, hour).started == first
 }
 
+test "a resuming HELLO with an earlier start time changes nothing" {
+  var state = State()
+  run = state.greet(Hello { ..web_1, started: 2_000 }, now, hour)
+  expect state.greet(Hello { ..web_1, startup: 9, started: 1_999 }, now + 1s, hour) == run
+  expect state.greet(Hello { ..web_1, startup: 9, started: 2_000 }, now + 1s, hour).startup == 9
+}
+
 test "at the quota a new instance is refused, and a known one can still restart" {
   var state = State()
   for i in 0..max_instances {
