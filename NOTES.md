@@ -29,6 +29,6 @@
 - A silent instance is reported as of its latest event.
 - An instance's last 16 replaced runs get `ERR ended` whatever their start time, so that a dying process can't end its successor. They're forgotten if its current run is ended for silence.
 - A run that was ended for silence may come back, and starts with no objects. Silence counts only while the collector is up, and starts again when it restarts. An instance whose `HELLO` or events can't be saved isn't silent, but one that can't get a connection is. Nothing from a replaced or older run breaks the current one's silence.
-- A `HELLO` that resumes a run may correct its `startup_ms`, unless it gives an earlier start time. That applies to all of its live objects, but earlier releases aren't counted again.
+- A `HELLO` that resumes a run may correct its `startup_ms`, unless it gives an earlier start time. A correction applies to all of its live objects, but earlier releases aren't counted again.
 - A report on an unknown service or site gets `ERR missing`, and not an empty list.
 - Every token may both send events and read reports, for any service.

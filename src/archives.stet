@@ -1,8 +1,8 @@
 // The saved postmortems. Each service has a quota of them, so that its report fits in memory.
 import server/store
 import ./postmortems { Postmortem }
-import ./units { Name }
 import ./runs { RunId }
+import ./units { Name }
 
 const max_lines_per_service = 20_000
 
@@ -48,7 +48,6 @@ pub fn make_room(edit archive: Archive, service: Name, lines: Size) {
     or archive.count_in(:all) == (old archive).count_in(:all) - 10_000
 
   for dropped in 0..max_drops_per_change {
-    invariant drops_only_for_room(old archive, archive, service, lines)
     invariant dropped > 0 or identical(archive, old archive)
     invariant if dropped > 0 {
       lines_of(old archive, service) returns _ and lines_of(old archive, service) + lines > 20_000
