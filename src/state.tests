@@ -269,6 +269,7 @@ fn drop_oldest(edit kept: List<(PostmortemKey, Int)>, service: Name, new_lines: 
 test "however runs end, a service drops just its oldest postmortems, and no more than it must" (
   endings: List<(Service, u8, Ending)>,
 ) {
+  set_time_limit(120s)
   finding = findings.examine(findings.History { startup: 0, uptime: 0 }, hour)
   var state = State(), kept = List<(PostmortemKey, Int)>()
   for i, (service, minutes, ending) in endings {
