@@ -1,13 +1,13 @@
 # Notes
 
 ## Open questions
-1. **May a resuming `HELLO` with an earlier start time still correct `startup_ms`?** It has to get `OK`, but rule 11 says that it never changes the run. So today it doesn't correct `startup_ms`, and doesn't update when the run was heard from. The events that follow it count as usual.
+None.
 
 ## Rules that must always hold
 1. Memory that was allocated only at startup is never called a leak. Alive or released, it never makes a site a suspect.
 2. A reused address is a new object, with nothing of the old one's age, size, site or uncertainty.
 3. A restart ends all of that instance's objects, and nobody else's.
-4. An object whose release could have fallen in a gap is marked uncertain, and nothing is called a leak on the strength of such objects.
+4. An object whose release could have fallen in a gap is marked uncertain, and nothing is called a leak on the strength of such objects. One that an `ALIVE` lists can't have been released in an earlier gap.
 5. Code that leaves objects behind in period after period is a suspect. A single burst isn't, and nor is a cache that has settled or that's cycling, as README.md defines them.
 6. An event that was confirmed is never lost, and one that's sent again never counts twice.
 7. A site that has stopped slowing, as README.md defines it, is never called warming. One whose newer periods leave little enough for `warming`, and that hasn't stopped slowing, is no suspect, if that holds both with and without its uncertain objects.
@@ -15,6 +15,8 @@
 9. The limit on what the first period counts for never makes a site a suspect, and never changes the verdict or growth of one that has released nothing.
 10. A postmortem has all of its run's suspects, and is kept whole and unedited until its age or its own service's quota removes it.
 11. A `HELLO` whose start time is earlier than the current run's never ends or changes that run.
+12. After a recount with no gap in it, the run has exactly the objects that were listed or allocated during it and not released or replaced since, with their true ages, and none is uncertain.
+13. A recount that's unfinished, or has a gap in it, never ends an object at an address that none of its events named.
 
 ## Other rules
 - Each instance says how long its startup lasts.
@@ -23,12 +25,14 @@
 - A cache that still fills at a steady pace is a suspect until it slows, stops or evicts. It's one again if it then stops slowing.
 - A site that's warming with its uncertain objects, but has stopped slowing and leaks without them, is `uncertain`, and so a suspect. Its `left` then shows the periods without them.
 - The events before a refused line are saved, so the next `HELLO` shows which one was refused. An instance that skips it makes a gap.
-- At a quota an allocation gets `ERR full`. It isn't quietly dropped, which would make the worst leak look as if it had stopped.
+- At a quota an `ALLOC` or `ALIVE` gets `ERR full`. It isn't quietly dropped, which would make the worst leak look as if it had stopped.
 - A release of an unknown address is ignored.
-- An object stays uncertain until it's released, its address is reused or its run ends.
+- An object stays uncertain until it's released, an `ALLOC` or `ALIVE` names its address, a recount ends it or its run ends.
+- An object that an `ALIVE` replaces or a `RECOUNTED` ends never counts toward `cycling`.
+- `RECOUNT` and `RECOUNTED` are never refused for lack of room, and what a recount ends leaves every report and the quota at once.
 - A silent instance is reported as of its latest event.
 - An instance's last 16 replaced runs get `ERR ended` whatever their start time, so that a dying process can't end its successor. They're forgotten if its current run is ended for silence.
 - A run that was ended for silence may come back, and starts with no objects. Silence counts only while the collector is up, and starts again when it restarts. An instance whose `HELLO` or events can't be saved isn't silent, but one that can't get a connection is. Nothing from a replaced or older run breaks the current one's silence.
-- A `HELLO` that resumes a run may correct its `startup_ms`, unless it gives an earlier start time. A correction applies to all of its live objects, but earlier releases aren't counted again.
+- A `HELLO` that resumes a run may correct its `startup_ms`, unless it gives an earlier start time. Then it gets `OK` and corrects nothing, not even when the run was heard from, and the events that follow it count as usual. A correction applies to all of its live objects, but earlier releases aren't counted again.
 - A report on an unknown service or site gets `ERR missing`, and not an empty list.
 - Every token may both send events and read reports, for any service.
