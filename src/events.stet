@@ -3,6 +3,7 @@ import ./units { Bytes, Millis, Sequence, Site }
 
 pub type Action =
   | allocate(address: u64, bytes: Bytes, site: Site)
+  | alive(address: u64, bytes: Bytes, site: Site, born: Millis)  // It was allocated at `born`.
   | release(address: u64)
   | tick  // Nothing happened, but time passed.
 
@@ -10,7 +11,7 @@ pub data Event { sequence: Sequence, uptime: Millis, action: Action }
 
 pub spec fn Event.address(self) -> u64? {
   match @action {
-    :allocate(address, _, _) | :release(address) => address
+    :allocate(address, _, _) | :alive(address, _, _, _) | :release(address) => address
     :tick => none
   }
 }

@@ -33,7 +33,7 @@ pub fn Feed.open(hello: Hello, min_period: Period) -> Feed {
 
 pub fn Feed.add(edit self, take event: Event) {
   is_new = event.sequence >= @saved.next_sequence()
-  if is_new and event.action is :allocate(_, _, _) and is_memory_short() {
+  if is_new and event.action is :allocate(_, _, _) | :alive(_, _, _, _) and is_memory_short() {
     @save()
     Log.line("memory is short, so an allocation was refused")
     fail Rejection.down

@@ -19,7 +19,7 @@ const rows_per_removal = 5_000
 // A run's sites are numbered, so that an object needn't hold a long text.
 pub type SiteId = Int
 
-// `born` and `sequence` are those of the event that allocated it.
+// `sequence` is that of the latest event to allocate or list it.
 pub data Object { site: SiteId, bytes: Bytes, born: Millis, sequence: Sequence }
 
 pub type Heaps {
@@ -63,9 +63,9 @@ pub spec fn Heaps.numbers_sites(self, run: RunId) -> Bool {
 // Whether an event's address holds just what that event left there.
 pub spec fn Heaps.reflects(self, run: RunId, event: Event) -> Bool {
   match event.action {
-    :allocate(address, bytes, site) => {
+    :allocate(address, bytes, site) | :alive(address, bytes, site, _) => {
       @objects.row((run, address)) is some(object)
-        and object.born == event.uptime
+        and object.born == (if event.action is :alive(_, _, _, born) { born } else { event.uptime })
         and object.bytes == bytes
         and object.sequence == event.sequence
         and @sites.row((run, site)) == object.site
@@ -79,7 +79,8 @@ pub spec fn Heaps.reflects(self, run: RunId, event: Event) -> Bool {
 // a minute or more. `run` is already past the event.
 spec fn Heaps.expired_by(self, run: Run, event: Event) -> Object? {
   object = try @objects.row((run.id, try event.address()))
-  is_known = event.action is :release(_) or not run.is_uncertain(object.sequence)
+  is_known = event.action is :release(_)
+    or (event.action is :allocate(_, _, _) and not run.is_uncertain(object.sequence))
   if is_known and object.born <= event.uptime - 60_000 { object } else { none }
 }
 
@@ -98,8 +99,8 @@ pub fn Heaps.record(edit self, edit run: Run, event: Event) {
     == (not is_repeat
       and (event.uptime < old run.uptime or not (old self).has_room_for(run.id, event.action)))
 
-  // **Reuse.** An allocation makes a new and certain object, whatever was at its address. A release
-  // ends the object there. Neither touches any other.
+  // **Reuse.** An allocation or a listing makes a new and certain object, whatever was at its
+  // address. A release ends the object there. None of them touches any other.
   claim if succeeds and not is_repeat {
     @reflects(run.id, event) and not run.is_uncertain(event.sequence) and match event.address() {
       some(address) => @objects.differs_only_at(old @objects, (run.id, address))
@@ -147,19 +148,23 @@ pub fn Heaps.record(edit self, edit run: Run, event: Event) {
       site = @site_id(run.id, site_name)
       @allocate(run, address, Object { site, bytes, born: event.uptime, sequence: event.sequence })
     }
+    :alive(address, bytes, site_name, born) => {
+      site = @site_id(run.id, site_name)
+      @objects.put((run.id, address), Object { site, bytes, born, sequence: event.sequence })
+    }
     :release(address) => @release(run, address)
     :tick => {}
   }
 }
 
 pub fn Heaps.has_room_for(self, run: RunId, action: Action) -> Bool {
-  // Only an allocation that would go over a quota is turned away.
+  // Only an allocation or a listing that would go over a quota is turned away.
   claim result
-    == not (action is :allocate(at, _, name)
+    == not (action is :allocate(at, _, name) | :alive(at, _, name, _)
       and ((@objects.row((run, at)) is none and @objects.count_in(:under(run)) >= 500_000)
         or (@sites.row((run, name)) is none and @sites.count_in(:under(run)) >= 10_000)))
 
-  :allocate(address, _, site) = action else return true
+  :allocate(address, _, site) | :alive(address, _, site, _) = action else return true
   (@objects.has((run, address)) or @objects.count_under(run) < max_objects_per_run)
     and (@sites.has((run, site)) or @sites.count_under(run) < max_sites_per_run)
 }

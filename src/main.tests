@@ -163,11 +163,12 @@ test "the events before a refused line are kept, and those after it aren't" {
   })
 }
 
-test "while memory is short, a new allocation is refused, and the events before it aren't" {
+test "while memory is short, a new object is refused, and the events before it aren't" {
+  object = each("ALLOC 14 36000000 1 5 1 cart.c:9", "ALIVE 14 36000000 1 3600000 5 1 cart.c:9")
   with_server(() => {
     _ = send("web-1", leaking_run("web-1"))
     runtime.simulate_memory_shortage(true)
-    events = "FREE 12 36000000 1\nFREE 13 36000000 2\nALLOC 14 36000000 1 5 1 cart.c:9"
+    events = "FREE 12 36000000 1\nFREE 13 36000000 2\n{object}"
     expect send("again", "{leaking_run("web-1")}\n{events}")
       == "OK next=12\nOK next=12\nERR down try again later"
     expect send("later", "HELLO shop web-1 first 0") == "OK next=14"

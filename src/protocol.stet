@@ -24,6 +24,11 @@ pub fn parse(line: [u8]) -> Request {
       site = parse_site(after_words(text, 6))
       event(sequence, uptime, :allocate(parse_address(address), parse_bytes(size, weight), site))
     }
+    ["ALIVE", sequence, uptime, address, born_ms, size, weight, _, ..] => {
+      (born, site) = (parse_millis(born_ms), parse_site(after_words(text, 7)))
+      if born > parse_millis(uptime) { fail Rejection.invalid }
+      event(sequence, uptime, :alive(parse_address(address), parse_bytes(size, weight), site, born))
+    }
     ["FREE", sequence, uptime, address] => event(sequence, uptime, :release(parse_address(address)))
     ["TICK", sequence, uptime] => event(sequence, uptime, :tick)
     ["INSTANCES"] => :query(:instances)

@@ -4,6 +4,18 @@ test "a site is the rest of its line, and a sample stands for its size times its
     == :event(Event { sequence: 7, uptime: 1_500, action })
 }
 
+test "an ALIVE is like an ALLOC, with a birth that's no later than its uptime" {
+  born = each(0, 1_500)
+  expect parse("ALIVE 7 1500 0xab {born} 48 100 add to cart") == :event(Event {
+    sequence: 7,
+    uptime: 1_500,
+    action: :alive(0xab, 4_800, "add to cart", born),
+  })
+
+  expect parse("ALIVE 7 1500 0xab 1501 48 100 add to cart") fails :invalid
+  expect parse("ALIVE 7 1500 0xab {born} 48 100") fails :unknown
+}
+
 test "an address is the same however it's spelled" {
   expect parse("FREE 1 0 {each("ab", "0xAB", "0XaB", "0x00ab")}")
     == :event(Event { sequence: 1, uptime: 0, action: :release(0xab) })
@@ -38,20 +50,23 @@ test "a field that's malformed or out of range is refused" {
     "ALLOC 1 0 a 1099511627777 1 site",
     "ALLOC 1 0 a 4294967296 4294967296 site",
     "ALLOC 1 0 a 8 1 \u{1b}[2Jsite",
+    "ALIVE 1 0 a -1 8 1 site",
+    "ALIVE 1 0 a 0 8 0 site",
+    "ALIVE 1 0 a 0 1099511627777 1 site",
   ] {
     expect parse(line) fails :invalid
   }
 }
 
 test "a name may have 255 bytes, and a site 1,024" {
-  (start, limit) = each(("SITES", 255), ("ALLOC 1 0 a 8 1", 1_024))
+  (start, limit) = each(("SITES", 255), ("ALLOC 1 0 a 8 1", 1_024), ("ALIVE 1 0 a 0 8 1", 1_024))
   expect parse("{start} {"x".repeat(limit)}") succeeds
   expect parse("{start} {"x".repeat(limit + 1)}") fails :invalid
 }
 
 test "no line makes the parser panic" (rest: List<u8>) {
   _ = parse(concat([
-    each("", "HELLO a b c ", "HELLO a b c 0 ", "FREE 1 1 ", "ALLOC 1 1 a 1 1 "),
+    each("", "HELLO a b c ", "HELLO a b c 0 ", "FREE 1 1 ", "ALLOC 1 1 a 1 1 ", "ALIVE 1 1 a "),
     rest,
   ])) catch _ {
     return

@@ -71,5 +71,5 @@ pub fn Run.advance(edit self, event: Event) {
   }
 }
 
-// Whether a lost event could have released the object that event `allocation` made.
-pub fn Run.is_uncertain(self, allocation: Sequence) -> Bool { allocation < @last_lost }
+// Whether a lost event could have released an object that was last reported by event `sequence`.
+pub fn Run.is_uncertain(self, sequence: Sequence) -> Bool { sequence < @last_lost }

@@ -58,6 +58,23 @@ test "a gap makes what was alive uncertain, until it's released or its address i
   expect state.alive(web_1) == ["8@30", "8@20"]
 }
 
+test "a listed object has its true age, whatever was there, and is certain until the next gap" {
+  var state = State()
+  send(edit state, web_1, ["ALLOC 1 10 a 8 1 x", "ALLOC 2 10 b 8 1 x"])
+  send(edit state, web_1, ["ALIVE 4 20 a 5 16 1 y", "ALIVE 5 20 c 15 32 1 z"])
+  expect state.alive(web_1) == ["16@5", "8@10?", "32@15"]
+  send(edit state, web_1, ["TICK 7 20"])
+  expect state.alive(web_1) == ["16@5?", "8@10?", "32@15?"]
+}
+
+test "what a listing replaces isn't a release, and a listed object is released at its true age" {
+  var state = State()
+  send(edit state, web_1, ["ALLOC 1 10 a 8 1 x", "ALIVE 2 {hour} a {hour - 65_536} 16 1 x"])
+  expect state.heaps.released.size() == 0
+  send(edit state, web_1, [each("FREE 3 {hour} a", "ALLOC 3 {hour} a 32 1 x")])
+  expect state.heaps.released.all().to_list() == [((1, 0, 65_536), 16)]
+}
+
 test "an event that's sent again changes nothing" {
   var state = State()
   send(edit state, web_1, ["ALLOC 1 10 a 8 1 x", "FREE 2 20 a", "ALLOC 3 30 a 8 1 x"])
@@ -81,6 +98,7 @@ test "a run has a quota of sites" {
   for i in 1..=10_000 { send(edit state, web_1, ["ALLOC {i} 0 a 8 1 site-{i}"]) }
   send(edit state, web_1, ["ALLOC 10001 0 a 8 1 site-1"])
   expect send(edit state, web_1, ["ALLOC 10002 0 a 8 1 extra"]) fails :full
+  expect send(edit state, web_1, ["ALIVE 10002 0 a 0 8 1 extra"]) fails :full
 }
 
 test "a run that was replaced can't come back and end its successor" {
@@ -132,7 +150,15 @@ test "a run that speaks just before it would be ended for silence is spared" {
 
 type Slot = Int where 0 <= it <= 2
 type Place = cart | cache
-type Step = allocate(Slot, u8, Place) | release(Slot) | lose_event | resend_all | restart | sweep
+
+type Step =
+  | allocate(Slot, u8, Place)
+  | list(Slot, u8, Place, age: u8)
+  | release(Slot)
+  | lose_event
+  | resend_all
+  | restart
+  | sweep
 
 data ModelObject { place: Place, bytes: Int, born: Int, is_uncertain: Bool = false }
 
@@ -153,6 +179,12 @@ fn Model.take_step(edit self, step: Step) -> List<Text> {
       @places.push_unique(place)
       @slots[slot] = ModelObject { place, bytes, born: @clock + 1 }
       [@emit("ALLOC", "{slot} {bytes} 1 {place.name}")]
+    }
+    :list(slot, bytes, place, age) => {
+      born = max(@clock + 1 - age, 0)
+      @places.push_unique(place)
+      @slots[slot] = ModelObject { place, bytes, born }
+      [@emit("ALIVE", "{slot} {born} {bytes} 1 {place.name}")]
     }
     :release(slot) => {
       @slots[slot] = none
