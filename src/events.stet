@@ -6,13 +6,15 @@ pub type Action =
   | alive(address: u64, bytes: Bytes, site: Site, born: Millis)  // It was allocated at `born`.
   | release(address: u64)
   | tick  // Nothing happened, but time passed.
+  | begin_recount
+  | end_recount
 
 pub data Event { sequence: Sequence, uptime: Millis, action: Action }
 
 pub spec fn Event.address(self) -> u64? {
   match @action {
     :allocate(address, _, _) | :alive(address, _, _, _) | :release(address) => address
-    :tick => none
+    :tick | :begin_recount | :end_recount => none
   }
 }
 

@@ -6,6 +6,7 @@ import server/config
 import server/rules
 import ./attempts { Attempts }
 import ./events { Event }
+import ./heaps { Census }
 import ./rejection { Rejection }
 import ./runs { Hello, InstanceKey, Run }
 import ./state { database }
@@ -55,6 +56,14 @@ pub fn Feed.save(edit self) {
   @saved = saved
   @pending = []
   if rejection is some(reason) { fail reason }
+}
+
+// Returns the run as it's now saved, and its objects at that same moment.
+pub fn Feed.census(self) -> (Run, Census) {
+  snapshot = database.state()
+  run = snapshot.runs.get(@key) else fail Rejection.ended
+  if run.id != @saved.id { fail Rejection.ended }
+  (run, snapshot.heaps.census(run))
 }
 
 // An older process says nothing of whether the current one is alive.

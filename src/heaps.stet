@@ -22,7 +22,11 @@ pub type SiteId = Int
 // `sequence` is that of the latest event to allocate or list it.
 pub data Object { site: SiteId, bytes: Bytes, born: Millis, sequence: Sequence }
 
+// How many objects a run has alive, and how many of those are uncertain.
+pub data Census { objects: Int, uncertain: Int }
+
 pub type Heaps {
+  // This includes the objects that a recount has ended, until they're removed.
   pub readonly objects: store.Table<(RunId, u64), Object> = store.Table(),
   pub readonly sites: store.Table<(RunId, Site), SiteId> = store.Table(),
   // The bytes that each site has released, by their rounded age.
@@ -71,7 +75,7 @@ pub spec fn Heaps.reflects(self, run: RunId, event: Event) -> Bool {
         and @sites.row((run, site)) == object.site
     }
     :release(address) => @objects.row((run, address)) is none
-    :tick => true
+    :tick | :begin_recount | :end_recount => true
   }
 }
 
@@ -153,7 +157,7 @@ pub fn Heaps.record(edit self, edit run: Run, event: Event) {
       @objects.put((run.id, address), Object { site, bytes, born, sequence: event.sequence })
     }
     :release(address) => @release(run, address)
-    :tick => {}
+    :tick | :begin_recount | :end_recount => {}
   }
 }
 
@@ -169,9 +173,26 @@ pub fn Heaps.has_room_for(self, run: RunId, action: Action) -> Bool {
     and (@sites.has((run, site)) or @sites.count_under(run) < max_sites_per_run)
 }
 
+pub fn Heaps.census(self, run: Run) -> Census {
+  var objects = 0, uncertain = 0
+  for row in @objects.all().under(run.id) {
+    sequence = row.value().sequence
+    if run.has_ended(sequence) { continue }
+    objects += 1
+    if run.is_uncertain(sequence) { uncertain += 1 }
+  }
+
+  Census { objects, uncertain }
+}
+
+fn Heaps.live_object(self, run: Run, address: u64) -> Object? {
+  object = try @objects.get((run.id, address))
+  if run.has_ended(object.sequence) { none } else { object }
+}
+
 fn Heaps.allocate(edit self, run: Run, address: u64, object: Object) {
   // The address's last object ends here. If it's uncertain, nobody knows how long it lived.
-  if @objects.get((run.id, address)) is some(previous) and not run.is_uncertain(previous.sequence) {
+  if @live_object(run, address) is some(previous) and not run.is_uncertain(previous.sequence) {
     @note_release(run, previous)
   }
 
@@ -179,7 +200,7 @@ fn Heaps.allocate(edit self, run: Run, address: u64, object: Object) {
 }
 
 fn Heaps.release(edit self, run: Run, address: u64) {
-  object = @objects.get((run.id, address)) else return  // It wasn't sampled, or that was lost.
+  object = @live_object(run, address) else return  // It wasn't sampled, or that was lost.
   @note_release(run, object)
   @objects.remove((run.id, address))
 }

@@ -23,11 +23,13 @@ spec fn Heaps.releases_of(self, run: RunId) -> [ReleasedRow] {
 }
 
 spec fn survivors_in(rows: [ObjectRow], run: Run, site: SiteId) -> [Survivor] {
-  rows.filter(((_, object)) => object.site == site).map(((_, object)) => Survivor {
-    born: object.born,
-    bytes: object.bytes,
-    is_uncertain: object.sequence < run.last_lost,
-  })
+  rows
+    .filter(((_, object)) => object.site == site and object.sequence >= run.ended_before)
+    .map(((_, object)) => Survivor {
+      born: object.born,
+      bytes: object.bytes,
+      is_uncertain: object.sequence < run.last_lost,
+    })
 }
 
 spec fn are_releases_in(released: [Released], rows: [ReleasedRow], site: SiteId) -> Bool {
@@ -35,7 +37,7 @@ spec fn are_releases_in(released: [Released], rows: [ReleasedRow], site: SiteId)
     == rows.filter(((key, _)) => key.1 == site).map(((key, bytes)) => (key.2, bytes))
 }
 
-// Whether `history` has each of the site's objects and releases once, and nothing else.
+// Whether `history` has each of the site's live objects and releases once, and nothing else.
 pub spec fn Heaps.has_history(self, run: Run, site: SiteId, history: History) -> Bool {
   history.startup == run.startup
     and history.uptime == run.uptime
@@ -101,6 +103,7 @@ fn Heaps.add_survivors(self, run: Run, edit by_id: List<History>) {
     spec seen += [(row.key(), row.value())]
     prove @objects_of(run.id).has((row.key(), row.value()))
     Object { site, bytes, born, sequence } = row.value()
+    if run.has_ended(sequence) { continue }
     by_id[site].survivors.push(Survivor { born, bytes, is_uncertain: run.is_uncertain(sequence) })
   }
 

@@ -4,7 +4,7 @@ import tasks
 import server/scenarios {
   checkpoint, close, move_clock, power_loss, send_sigterm, set_disk_fault, start, wait, write_bytes,
 }
-import ./helpers { fields, hourly_leaks }
+import ./helpers { fields, hour, hourly_leaks }
 
 with scenarios
 
@@ -373,5 +373,133 @@ test "whatever fails during a restart, the run leaves exactly one postmortem" {
     _ = simulate(() => send("first try", "HELLO shop web-1 second 0"))
     expect send("second try", "HELLO shop web-1 second 0\nSITES shop") == "OK next=1\nOK 0"
     expect send("dev", "POSTMORTEM shop").starts_with("OK 1\ninstance=web-1 verdict=leak")
+  })
+}
+
+// ## Recounts
+
+const ten_hours = 10 * hour
+const hello = "HELLO shop web-1 r1 600000"
+const x_leaks = "verdict=leak growth_per_day=1536000 instances=1/1 live=640000 uncertain=0 site=x"
+
+// Object h was allocated at hour h.
+fn the_ten() -> Text {
+  List.filled_by(10, i => "ALLOC {i + 1} {(i + 1) * hour} {(i + 1).hex(1)} 64 1000 x").join("\n")
+}
+
+// Numbers events from `first` on, and puts them all at hour 10.
+fn numbered(first: Int, events: [Text]) -> Text {
+  List
+    .filled_by(events.size, i => {
+      (command, fields) = events[i].cut(' ')
+      "{command} {first + i} {ten_hours} {fields else ""}"
+    })
+    .join("\n")
+}
+
+fn listing(first: Int, last: Int) -> List<Text> {
+  List.filled_by(last - first + 1, i => "ALIVE {(first + i).hex(1)} {(first + i) * hour} 64 1000 x")
+}
+
+fn recount(events: [Text]) -> List<Text> { ["RECOUNT"] + events + ["RECOUNTED"] }
+
+fn report_on_x(names: [Str]) -> Text { fields(send("dev", "EVIDENCE shop x"), names) }
+
+test "a recount makes a leak certain again, until the next gap" {
+  with_server(() => {
+    _ = send("web", "{hello}\n{the_ten()}\nTICK 12 {ten_hours}")
+    expect report_on_x(["verdict"]) == "verdict=uncertain"
+    expect send("web", numbered(13, recount(listing(1, 10)))) == "OK next=25 objects=10 uncertain=0"
+    expect send("dev", "SITES shop") == "OK 1\n{x_leaks}"
+    expect report_on_x(["since_ms", "gaps"]) == "since_ms=3600000 gaps=1"
+    _ = send("web", "TICK 26 {ten_hours}")
+    expect report_on_x(["verdict", "uncertain"]) == "verdict=uncertain uncertain=640000"
+  })
+}
+
+test "what a recount ends or replaces isn't a release, but a later FREE of a listed object is" {
+  with_server(() => {
+    stale = [
+      "ALIVE f1 {hour} 9000 1000 x",
+      "ALIVE f2 {hour} 9000 1000 x",
+      "ALIVE f3 {hour} 9000 1000 y",
+    ]
+    events = stale + recount(listing(1, 10) + ["ALIVE f2 1000 5 1000 z"])
+    expect send("web", "{hello}\n{numbered(1, events)}")
+      == "OK next=1\nOK next=17 objects=11 uncertain=0"
+    _ = send("web", numbered(17, ["FREE f1", "TICK"]))
+    expect send("dev", "SITES shop").lines() == [
+      "OK 3",
+      x_leaks,
+      "verdict=startup growth_per_day=0 instances=1/1 live=5000 uncertain=0 site=z",
+      "verdict=clear growth_per_day=0 instances=1/1 live=0 uncertain=0 site=y",
+    ]
+
+    _ = send("web", numbered(19, ["FREE 2", "TICK"]))
+    expect report_on_x(["verdict", "live"]) == "verdict=cycling live=576000"
+  })
+}
+
+test "RECOUNTED ends nothing without a RECOUNT or after a gap, and goes by the latest RECOUNT" {
+  with_server(() => {
+    _ = send("web", "{hello}\n{the_ten()}")
+    expect send("web", "RECOUNTED 12 {ten_hours}") == "OK next=13 objects=10 uncertain=10"
+    _ = send("web", numbered(13, ["RECOUNT"] + listing(1, 5)))
+    expect send("web", numbered(20, listing(6, 9) + ["RECOUNTED"]))
+      == "OK next=25 objects=10 uncertain=6"
+    _ = send("web", numbered(25, ["RECOUNT"] + listing(1, 1)))
+    expect send("web", "RECOUNTED 28 {ten_hours}") == "OK next=29 objects=10 uncertain=10"
+    expect send("web", numbered(29, recount(listing(1, 1) + ["RECOUNT"] + listing(2, 2))))
+      == "OK next=34 objects=1 uncertain=0"
+  })
+}
+
+test "a recount outlasts a restart of the collector, and a repeated RECOUNTED only gets its reply" {
+  with_server(() => {
+    begun = numbered(12, ["RECOUNT"] + listing(1, 5) + ["ALLOC b 64 1000 x", "FREE 2", "TICK"])
+    expect send("before", "{hello}\n{the_ten()}\n{begun}") == "OK next=1\nOK next=21"
+    power_loss()
+    start([])
+    expect send("after", "{hello}\n{begun}") == "OK next=21\nOK next=21"
+    expect send("after", numbered(21, listing(6, 9) + ["RECOUNTED"]))
+      == "OK next=26 objects=9 uncertain=0"
+    expect send("after", "RECOUNT 26 {ten_hours}\nRECOUNTED 25 {ten_hours}")
+      == "OK next=27 objects=9 uncertain=0"
+  })
+}
+
+test "a run that has lost its objects can list them, and their births decide what's from startup" {
+  (startup, expected) = each(
+    (600_000, x_leaks),
+    (ten_hours, "verdict=startup growth_per_day=0 instances=1/1 live=640000 uncertain=0 site=x"),
+  )
+
+  with_server(() => {
+    expect send("web", "HELLO shop web-1 r1 {startup}\n{numbered(500, recount(listing(1, 10)))}")
+      == "OK next=1\nOK next=512 objects=10 uncertain=0"
+    expect send("dev", "SITES shop") == "OK 1\n{expected}"
+  })
+}
+
+test "an unfinished recount ends with its run, and touches no other" {
+  with_server(() => {
+    _ = send("web-2", "HELLO shop web-2 r1 600000\n{the_ten()}\nTICK 11 {ten_hours}")
+    _ = send("web", "{hello}\n{the_ten()}\n{numbered(12, ["RECOUNT"] + listing(1, 2) + ["TICK"])}")
+    expect send("web", "HELLO shop web-1 r2 600000\nRECOUNT 1 0\nRECOUNTED 2 0")
+      == "OK next=1\nOK next=3 objects=0 uncertain=0"
+    names = ["verdict", "growth_per_day", "samples", "live", "uncertain"]
+    expect fields(send("dev", "POSTMORTEM shop"), names)
+      == "verdict=uncertain growth_per_day=1536000 samples=10 live=640000 uncertain=512000"
+    expect send("dev", "SITES shop") == "OK 1\n{x_leaks}"
+  })
+}
+
+test "a recount's events are refused as any others are" {
+  event = each("RECOUNT 11 0", "RECOUNTED 11 0", "ALIVE 11 0 1 0 64 1000 x")
+  with_server(() => {
+    expect send("first", "{hello}\n{the_ten()}\nALIVE 11 36000000 1 36000001 64 1000 x")
+      .starts_with("OK next=1\nERR invalid")
+    expect send("second", "{hello}\n{event}").starts_with("OK next=11\nERR backward")
+    expect send("stranger", event).starts_with("ERR no_hello")
   })
 }

@@ -31,6 +31,8 @@ pub fn parse(line: [u8]) -> Request {
     }
     ["FREE", sequence, uptime, address] => event(sequence, uptime, :release(parse_address(address)))
     ["TICK", sequence, uptime] => event(sequence, uptime, :tick)
+    ["RECOUNT", sequence, uptime] => event(sequence, uptime, :begin_recount)
+    ["RECOUNTED", sequence, uptime] => event(sequence, uptime, :end_recount)
     ["INSTANCES"] => :query(:instances)
     ["SUSPECTS", service] => :query(:suspects(parse_name(service)))
     ["SITES", service] => :query(:sites(parse_name(service)))

@@ -31,6 +31,7 @@ test "a HELLO may end with a start time" {
 
 test "a line of the wrong shape isn't a command" {
   expect parse(each("", "tick 1 0", "TICK 1", "FREE 1 0 a b", "ALLOC 1 0 a 8 1")) fails :unknown
+  expect parse("{each("RECOUNT", "RECOUNTED")} {each("1", "1 0 0")}") fails :unknown
 }
 
 test "a field that's malformed or out of range is refused" {

@@ -33,7 +33,11 @@ pub data Run {
   gaps: Int = 0,
   earlier_names: List<Name> = [],  // Those of the instance's last few runs.
   started: StartTime? = none,      // From the HELLO that began it.
-} where 0 <= last_lost <= last_sequence
+  last_recount: Int = 0,           // The number of the latest RECOUNT, or 0 if there was none.
+  // A recount has ended the objects that were last reported before this event. They can be too many
+  // to remove in one change, so their rows stay for a while.
+  ended_before: Int = 0,
+} where 0 <= last_lost <= last_sequence and 0 <= ended_before <= last_recount <= last_sequence
 
 // The names that the instance's next run has to refuse.
 pub fn Run.used_names(self) -> List<Name> {
@@ -52,7 +56,7 @@ pub fn Run.supersedes(self, hello: Hello) -> Bool {
 
 pub fn Run.next_sequence(self) -> Int { @last_sequence + 1 }
 
-// Moves the run on to a later event, and notes any gap before it.
+// Moves the run on to a later event, and notes any gap before it and any step of a recount.
 pub fn Run.advance(edit self, event: Event) {
   require event.sequence > @last_sequence
   claim fails == (event.uptime < old @uptime)
@@ -69,7 +73,13 @@ pub fn Run.advance(edit self, event: Event) {
     @last_lost = event.sequence - 1
     @gaps += 1
   }
+
+  if event.action is :begin_recount { @last_recount = event.sequence }
+  if event.action is :end_recount and @last_recount > @last_lost { @ended_before = @last_recount }
 }
+
+// Whether a recount has ended an object that was last reported by event `sequence`.
+pub fn Run.has_ended(self, sequence: Sequence) -> Bool { sequence < @ended_before }
 
 // Whether a lost event could have released an object that was last reported by event `sequence`.
 pub fn Run.is_uncertain(self, sequence: Sequence) -> Bool { sequence < @last_lost }

@@ -4,7 +4,8 @@ import ./findings
 // Each live object of an instance as BYTES@BORN, in order of address, with a ? if it's uncertain.
 fn State.alive(self, hello: Hello) -> List<Text> {
   run = @runs.get(hello.key()) else return []
-  @heaps.objects.all().under(run.id).values().map(object => {
+  @heaps.objects.all().under(run.id).values().filter_map(object => {
+    if run.has_ended(object.sequence) { return none }
     "{object.bytes}@{object.born}{if run.is_uncertain(object.sequence) { "?" } else { "" }}"
   })
 }
@@ -73,6 +74,15 @@ test "what a listing replaces isn't a release, and a listed object is released a
   expect state.heaps.released.size() == 0
   send(edit state, web_1, [each("FREE 3 {hour} a", "ALLOC 3 {hour} a 32 1 x")])
   expect state.heaps.released.all().to_list() == [((1, 0, 65_536), 16)]
+}
+
+test "an object that a recount ended is never released or made uncertain later" {
+  var state = State()
+  send(edit state, web_1, ["ALLOC 1 10 a 8 1 x", "ALLOC 2 10 b 8 1 x", "ALLOC 3 10 c 8 1 x"])
+  send(edit state, web_1, ["RECOUNT 4 {hour}", "RECOUNTED 5 {hour}"])
+  send(edit state, web_1, ["FREE 6 {hour} a", "ALLOC 7 {hour} b 16 1 x", "RECOUNT 9 {hour}"])
+  expect state.alive(web_1) == ["16@{hour}?"]
+  expect state.heaps.released.size() == 0
 }
 
 test "an event that's sent again changes nothing" {
@@ -155,6 +165,8 @@ type Step =
   | allocate(Slot, u8, Place)
   | list(Slot, u8, Place, age: u8)
   | release(Slot)
+  | begin_recount
+  | end_recount
   | lose_event
   | resend_all
   | restart
@@ -170,6 +182,7 @@ type Model {
   places: List<Place> = [],
   sent: List<Text> = [],
   slots: List<ModelObject?> = [none, none, none],
+  named: List<Slot>? = none,  // Since the latest RECOUNT. It's none without one, or after a gap.
 }
 
 // Returns the lines that the instance sends in this step.
@@ -178,19 +191,33 @@ fn Model.take_step(edit self, step: Step) -> List<Text> {
     :allocate(slot, bytes, place) => {
       @places.push_unique(place)
       @slots[slot] = ModelObject { place, bytes, born: @clock + 1 }
+      if edit @named is some(named) { named.push(slot) }
       [@emit("ALLOC", "{slot} {bytes} 1 {place.name}")]
     }
     :list(slot, bytes, place, age) => {
       born = max(@clock + 1 - age, 0)
       @places.push_unique(place)
       @slots[slot] = ModelObject { place, bytes, born }
+      if edit @named is some(named) { named.push(slot) }
       [@emit("ALIVE", "{slot} {born} {bytes} 1 {place.name}")]
     }
     :release(slot) => {
       @slots[slot] = none
       [@emit("FREE", "{slot}")]
     }
+    :begin_recount => {
+      @named = some([])
+      [@emit("RECOUNT", "")]
+    }
+    :end_recount => {
+      for slot in 0..3 {
+        if @named is some(named) and not named.has(slot) { @slots[slot] = none }
+      }
+
+      [@emit("RECOUNTED", "")]
+    }
     :lose_event => {
+      @named = none
       @clock += 1
       @gaps += 1
       for edit slot in @slots {
@@ -220,6 +247,13 @@ fn Model.alive(self) -> List<Text> {
     object = try slot
     "{object.bytes}@{object.born}{if object.is_uncertain { "?" } else { "" }}"
   })
+}
+
+fn Model.census(self) -> heaps.Census {
+  heaps.Census {
+    objects: @slots.count(slot => slot is not none),
+    uncertain: @slots.count(slot => slot?.is_uncertain == true),
+  }
 }
 
 const model_startup = 2
@@ -256,9 +290,7 @@ fn expect_reports_on(place: Place, state: State, models: [Model]) {
     == reporting.map(model => model.evidence(place))
 }
 
-test "two instances' live objects and reports agree with a plain model" (
-  steps: List<(Bool, Step)>,
-) {
+fn expect_same_as_model(steps: [(Bool, Step)]) {
   hellos = [web_1, web_2]
   var state = State(), models = [Model {}, Model {}]
   for (is_first, step) in steps {
@@ -268,7 +300,31 @@ test "two instances' live objects and reports agree with a plain model" (
     send(edit state, hello, lines)
     if step is :sweep { state.remove_some_ended_objects() }
     for i in 0..2 { expect state.alive(hellos[i]) == models[i].alive() }
+    expect state.heaps.census(state.greet(hello, now, hour)) == models[actor].census()
     for place in Place.all { expect_reports_on(place, state, models) }
+  }
+}
+
+test "two instances' live objects and reports agree with a plain model" (
+  steps: List<(Bool, Step)>,
+) {
+  expect_same_as_model(steps)
+}
+
+// Drawn steps seldom make a whole recount.
+test "so does every order of a recount's first five steps" {
+  steps: List<Step> = [
+    :begin_recount,
+    :end_recount,
+    :lose_event,
+    :list(0, 4, :cart, 9),
+    :release(1),
+    :sweep,
+  ]
+  start: List<Step> = [:allocate(0, 1, :cart), :allocate(1, 2, :cache)]
+  for order in 0..6.pow(5) {
+    chosen = List.filled_by(5, i => steps[order / 6.pow(i) % 6])
+    expect_same_as_model((start + chosen).map(step => (true, step)))
   }
 }
 

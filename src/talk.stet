@@ -74,11 +74,11 @@ fn serve_requests(edit connection: listener.Connection, min_period: Period) {
       }
       :event(event) => {
         edit opened = feed else fail Rejection.no_hello
-        wants_reply = event.action is :tick
+        (is_tick, ends_recount) = (event.action is :tick, event.action is :end_recount)
         opened.add(event)
-        if wants_reply {
+        if is_tick or ends_recount {
           opened.save()
-          connection.send(confirmation(opened))
+          connection.send(if is_tick { confirmation(opened) } else { recount_reply(opened) })
         }
       }
       :query(query) => send_report(edit connection, query, min_period)
@@ -107,6 +107,11 @@ fn save_pending(edit feed: Feed?) {
 }
 
 fn confirmation(feed: Feed) -> Text { "OK next={feed.saved.next_sequence()}\n" }
+
+fn recount_reply(feed: Feed) -> Text {
+  (run, census) = feed.census()
+  "OK next={run.next_sequence()} objects={census.objects} uncertain={census.uncertain}\n"
+}
 
 pub fn send_goodbye(socket: net.Conn, reason: listener.EndReason) {
   match reason {
