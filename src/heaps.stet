@@ -101,7 +101,7 @@ pub fn Heaps.record(edit self, edit run: Run, event: Event) {
 
   claim fails
     == (not is_repeat
-      and (event.uptime < old run.uptime or not (old self).has_room_for(run.id, event.action)))
+      and (event.uptime < old run.uptime or not (old self).has_room_for(old run, event.action)))
 
   // **Reuse.** An allocation or a listing makes a new and certain object, whatever was at its
   // address. A release ends the object there. None of them touches any other.
@@ -144,33 +144,42 @@ pub fn Heaps.record(edit self, edit run: Run, event: Event) {
   claim every other: RunId { other == run.id or @agrees_on(old self, other) }
 
   if event.sequence < run.next_sequence() { return }
-  if not @has_room_for(run.id, event.action) { fail Rejection.full }
+  if not @has_room_for(run, event.action) { fail Rejection.full }
 
   run.advance(event)
   match event.action {
     :allocate(address, bytes, site_name) => {
       site = @site_id(run.id, site_name)
-      @allocate(run, address, Object { site, bytes, born: event.uptime, sequence: event.sequence })
+      @allocate(edit run, address, Object {
+        site,
+        bytes,
+        born: event.uptime,
+        sequence: event.sequence,
+      })
     }
     :alive(address, bytes, site_name, born) => {
       site = @site_id(run.id, site_name)
-      @objects.put((run.id, address), Object { site, bytes, born, sequence: event.sequence })
+      @place(edit run, address, Object { site, bytes, born, sequence: event.sequence })
     }
     :release(address) => @release(run, address)
     :tick | :begin_recount | :end_recount => {}
   }
 }
 
-pub fn Heaps.has_room_for(self, run: RunId, action: Action) -> Bool {
+pub fn Heaps.has_room_for(self, run: Run, action: Action) -> Bool {
   // Only an allocation or a listing that would go over a quota is turned away.
   claim result
     == not (action is :allocate(at, _, name) | :alive(at, _, name, _)
-      and ((@objects.row((run, at)) is none and @objects.count_in(:under(run)) >= 500_000)
-        or (@sites.row((run, name)) is none and @sites.count_in(:under(run)) >= 10_000)))
+      and ((@objects.row((run.id, at)) is none
+          and @objects.count_in(:under(run.id)) >= 500_000
+          and not @has_unlisted(run))
+        or (@sites.row((run.id, name)) is none and @sites.count_in(:under(run.id)) >= 10_000)))
 
   :allocate(address, _, site) | :alive(address, _, site, _) = action else return true
-  (@objects.has((run, address)) or @objects.count_under(run) < max_objects_per_run)
-    and (@sites.has((run, site)) or @sites.count_under(run) < max_sites_per_run)
+  (@objects.has((run.id, address))
+      or @objects.count_under(run.id) < max_objects_per_run
+      or not @some_unlisted(run).is_empty())
+    and (@sites.has((run.id, site)) or @sites.count_under(run.id) < max_sites_per_run)
 }
 
 pub fn Heaps.census(self, run: Run) -> Census {
@@ -190,10 +199,19 @@ fn Heaps.live_object(self, run: Run, address: u64) -> Object? {
   if run.has_ended(object.sequence) { none } else { object }
 }
 
-fn Heaps.allocate(edit self, run: Run, address: u64, object: Object) {
+fn Heaps.allocate(edit self, edit run: Run, address: u64, object: Object) {
   // The address's last object ends here. If it's uncertain, nobody knows how long it lived.
   if @live_object(run, address) is some(previous) and not run.is_uncertain(previous.sequence) {
     @note_release(run, previous)
+  }
+
+  @place(edit run, address, object)
+}
+
+fn Heaps.place(edit self, edit run: Run, address: u64, object: Object) {
+  // What a recount has ended is out of the quota at once, so its rows can't wait for the sweeper.
+  if run.ended_before > 0 and @objects.count_under(run.id) >= max_objects_per_run {
+    _ = @remove_some_unlisted(edit run)
   }
 
   @objects.put((run.id, address), object)
@@ -227,6 +245,35 @@ fn rounded_age(age: Millis) -> Millis {
   while step * 16 <= age { step *= 2 }
 
   age - age % step
+}
+
+// Whether there's still a row for an object that a recount has ended.
+spec fn Heaps.has_unlisted(self, run: Run) -> Bool {
+  any address: u64 {
+    @objects.row((run.id, address)) is some(object) and object.sequence < run.ended_before
+  }
+}
+
+// Returns the addresses of a batch of those rows.
+fn Heaps.some_unlisted(self, run: Run) -> List<u64> {
+  var addresses = List<u64>()
+  if run.ended_before == 0 { return addresses }
+  for row in @objects.all().under(run.id) {
+    if run.has_ended(row.value().sequence) { addresses.push(row.key().1) }
+    if addresses.size == rows_per_removal { break }
+  }
+
+  addresses
+}
+
+// Removes a batch of them, and returns whether there may be more.
+pub fn Heaps.remove_some_unlisted(edit self, edit run: Run) -> Bool {
+  addresses = @some_unlisted(run)
+  for address in addresses { @objects.remove((run.id, address)) }
+
+  if addresses.size == rows_per_removal { return true }
+  run.ended_before = 0
+  false
 }
 
 // Removes a batch of an ended run's rows, and returns whether it may have more.

@@ -35,7 +35,7 @@ pub data Run {
   started: StartTime? = none,      // From the HELLO that began it.
   last_recount: Int = 0,           // The number of the latest RECOUNT, or 0 if there was none.
   // A recount has ended the objects that were last reported before this event. They can be too many
-  // to remove in one change, so their rows stay for a while.
+  // to remove in one change, so their rows stay for a while. It's 0 again once those are gone.
   ended_before: Int = 0,
 } where 0 <= last_lost <= last_sequence and 0 <= ended_before <= last_recount <= last_sequence
 

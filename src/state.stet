@@ -290,7 +290,7 @@ pub fn State.record(
       } else {
         any event in batch {
           event.sequence > saved.last_sequence
-            and (event.uptime < saved.uptime or not @heaps.has_room_for(id, event.action))
+            and (event.uptime < saved.uptime or not @heaps.has_room_for(saved, event.action))
         }
       }
   }
@@ -370,6 +370,14 @@ pub fn State.has_ended_objects(self) -> Bool { @unswept.size() > 0 }
 pub fn State.remove_some_ended_objects(edit self) {
   [id] = @unswept.all().limit(1).keys() else return
   if not @heaps.remove_some(id) { @unswept.remove(id) }
+}
+
+// Removes a batch of the rows that a recount has left, and returns whether there may be more.
+pub fn State.remove_some_unlisted(edit self, key: InstanceKey) -> Bool {
+  var run = @runs.get(key) else return false
+  may_have_more = @heaps.remove_some_unlisted(edit run)
+  @runs.put(key, run)
+  may_have_more
 }
 
 pub fn State.remove_postmortem(edit self, key: PostmortemKey) { @postmortems.remove(key) }

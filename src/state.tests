@@ -298,7 +298,11 @@ fn expect_same_as_model(steps: [(Bool, Step)]) {
     lines = models[actor].take_step(step)
     hello = Hello { ..hellos[actor], run: "run-{models[actor].restarts}", startup: model_startup }
     send(edit state, hello, lines)
-    if step is :sweep { state.remove_some_ended_objects() }
+    if step is :sweep {
+      state.remove_some_ended_objects()
+      _ = state.remove_some_unlisted(hello.key())
+    }
+
     for i in 0..2 { expect state.alive(hellos[i]) == models[i].alive() }
     expect state.heaps.census(state.greet(hello, now, hour)) == models[actor].census()
     for place in Place.all { expect_reports_on(place, state, models) }

@@ -22,6 +22,7 @@ pub fn sweep_until_canceled(forget_after: Duration, min_period: Period) {
       // Removals come first, since ending a run needs room for its postmortem.
       trim_postmortems()
       remove_ended_objects()
+      remove_unlisted_objects()
       remove_old_postmortems()
       end_silent_runs(silences, forget_after, min_period)
     } catch e {
@@ -55,6 +56,15 @@ fn remove_ended_objects() {
   }
 }
 
+fn remove_unlisted_objects() {
+  for (key, run) in database.state().runs.all().to_list() {
+    var may_have_more = run.ended_before > 0
+    while may_have_more {
+      may_have_more = free_space((state, _) => state.remove_some_unlisted(key))
+    }
+  }
+}
+
 // Only data from before there was a quota can be over it.
 fn trim_postmortems() {
   var services = Set<Name>()
@@ -76,7 +86,7 @@ fn remove_old_postmortems() {
   }
 }
 
-fn free_space(make_edit: pure fn(edit State, Moment)) {
+fn free_space<T: Plain>(make_edit: pure fn(edit State, Moment) -> T) -> T {
   database.change(rules.no_caller(), (state, tx) => {
     tx.allow_when_full()
     make_edit(edit state, tx.now)

@@ -3,7 +3,7 @@ import server/saved_state
 import server/store
 import ./archives { PostmortemKey }
 import ./findings { Finding, History }
-import ./helpers { ask, hour, hourly_leaks, send, web_1 }
+import ./helpers { ask, hour, hourly_leaks, send, web_1, web_2 }
 import ./runs { Hello }
 
 with Fs, Disk, FileInfo, FileControl = FakeDisk.new()
@@ -18,6 +18,25 @@ test "a replaced run's objects are gone after the next sweep, and its successor'
 
     tasks.limit_waits(90s, () => sweep_until_canceled(24h, hour))
     expect database.state().heaps.objects.all().values().map(object => object.bytes) == [16]
+  }
+}
+
+test "the rows that a recount has ended are gone after the next sweep, and no others" {
+  with saved_state.Store = database.open_in("data") {
+    database.change(rules.no_caller(), (state, _) => {
+      send(edit state, web_2, ["ALLOC 1 5 a 32 1 cart"])
+      send(edit state, web_1, List.filled_by(12_000, i => "ALLOC {i + 1} 5 {i} 8 1 cart"))
+      send(edit state, web_1, [
+        "RECOUNT 12001 5",
+        "ALIVE 12002 5 7 5 16 1 cart",
+        "RECOUNTED 12003 5",
+      ])
+      send(edit state, web_1, ["RECOUNT 12004 5"])
+    })
+
+    tasks.limit_waits(90s, () => sweep_until_canceled(24h, hour))
+    expect database.state().heaps.objects.all().values().map(object => object.bytes) == [32, 16]
+    expect database.state().runs.get(web_1.key())?.ended_before == 0
   }
 }
 
