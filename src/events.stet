@@ -11,6 +11,8 @@ pub type Action =
 
 pub data Event { sequence: Sequence, uptime: Millis, action: Action }
 
+pub fn Event.bounds_recount(self) -> Bool { @action is :begin_recount | :end_recount }
+
 pub spec fn Event.address(self) -> u64? {
   match @action {
     :allocate(address, _, _) | :alive(address, _, _, _) | :release(address) => address

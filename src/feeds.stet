@@ -40,13 +40,18 @@ pub fn Feed.add(edit self, take event: Event) {
     fail Rejection.down
   }
 
+  // RECOUNT and RECOUNTED get through when the store is full, so no other event shares their
+  // change.
+  goes_alone = event.bounds_recount()
+  if goes_alone { @save() }
   @pending.push(event)
-  if @pending.size >= max_batch_size { @save() }
+  if goes_alone or @pending.size >= max_batch_size { @save() }
 }
 
 pub fn Feed.save(edit self) {
   if @pending.is_empty() { return }
   (saved, rejection) = database.change(rules.no_caller(), (state, tx) => {
+    if @pending.all(event => event.bounds_recount()) { tx.allow_when_full() }
     state.record(@key, @saved.id, @pending, tx.now)
   }) catch error.Error(failure) {
     Attempts.note(@saved.id)

@@ -503,3 +503,40 @@ test "a recount's events are refused as any others are" {
     expect send("stranger", event).starts_with("ERR no_hello")
   })
 }
+
+test "while memory is short, a recount still begins and ends, but lists nothing" {
+  with_server(() => {
+    _ = send("web", "{hello}\n{the_ten()}\nTICK 11 {ten_hours}")
+    runtime.simulate_memory_shortage(true)
+    expect send("web", numbered(1 << 40, recount(listing(1, 1)))) == "ERR down try again later"
+    expect send("again", "{hello}\n{numbered((1 << 40) + 1, ["RECOUNTED"])}")
+      == "OK next={(1 << 40) + 1}\nOK next={(1 << 40) + 2} objects=0 uncertain=0"
+  })
+}
+
+test "a recount that's sent on several connections at once counts once" {
+  with_server(() => {
+    events = "{hello}\n{the_ten()}\n{numbered(12, recount(listing(1, 9)))}"
+    simulate(only: [], () => {
+      replies = tasks.map_index(3, i => send("copy-{i}", events))
+      expect replies.all(reply => reply.ends_with("OK next=23 objects=9 uncertain=0"))
+    })
+
+    expect report_on_x(["verdict", "live", "gaps"]) == "verdict=leak live=576000 gaps=1"
+  })
+}
+
+test "whatever fails during a recount, it ends all that it should or nothing, and can be resent" {
+  with_server(() => {
+    _ = send("web", "{hello}\n{the_ten()}\nTICK 12 {ten_hours}")
+    events = "{hello}\n{numbered(13, recount(listing(1, 8)))}"
+    confirmed = "OK next=23 objects=8 uncertain=0"
+    reply = simulate(() => send("first try", events))
+    is_done = send("asking", hello) == "OK next=23"
+    expect is_done or not reply.ends_with(confirmed)
+    expect report_on_x(["samples"]) == if is_done { "samples=8" } else { "samples=10" }
+
+    expect send("second try", events).ends_with(confirmed)
+    expect report_on_x(["verdict", "samples", "gaps"]) == "verdict=leak samples=8 gaps=1"
+  })
+}
