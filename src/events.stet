@@ -27,3 +27,8 @@ pub spec fn is_last_word(batch: [Event], at: Int, last_sequence: Int) -> Bool {
     and (every earlier in 0..at { batch[earlier].sequence < event.sequence })
     and (every later in at + 1..batch.size { batch[later].address() != event.address() })
 }
+
+// Whether `batch` has an event with each number from `first` to `last`.
+pub spec fn has_all(batch: [Event], first: Int, last: Int) -> Bool {
+  every number in first..last + 1 { batch.any(event => event.sequence == number) }
+}

@@ -37,12 +37,28 @@ pub Heaps is store.Tables
 
 pub fn Heaps.new() -> Heaps { Heaps {} }
 
-// Whether a run has the same objects, sites and releases in both.
+// The object that's alive at an address. Claims go by this, and not by the rows.
+pub spec fn Heaps.object_at(self, run: Run, address: u64) -> Object? {
+  object = try @objects.row((run.id, address))
+  if object.sequence >= run.ended_before { object } else { none }
+}
+
+// Whether a run has the same rows in both.
 pub spec fn Heaps.agrees_on(self, other: Heaps, run: RunId) -> Bool {
   (every address: u64 {
     @objects.row((run, address)) == other.objects.row((run, address))
-  })
-    and (every site: Site { @sites.row((run, site)) == other.sites.row((run, site)) })
+  }) and @agrees_on_sites(other, run)
+}
+
+// Whether `run` has the live objects, sites and releases that it had in `before`, when it was
+// `was`.
+pub spec fn Heaps.looks_unchanged(self, run: Run, before: Heaps, was: Run) -> Bool {
+  (every address: u64 { @object_at(run, address) == before.object_at(was, address) })
+    and @agrees_on_sites(before, run.id)
+}
+
+spec fn Heaps.agrees_on_sites(self, other: Heaps, run: RunId) -> Bool {
+  (every site: Site { @sites.row((run, site)) == other.sites.row((run, site)) })
     and (every key: (RunId, SiteId, Millis) {
       key.0 != run or @released.row(key) == other.released.row(key)
     })
@@ -64,25 +80,41 @@ pub spec fn Heaps.numbers_sites(self, run: RunId) -> Bool {
   }
 }
 
-// Whether an event's address holds just what that event left there.
-pub spec fn Heaps.reflects(self, run: RunId, event: Event) -> Bool {
+// Whether each of a run's objects has the number of an event that the run is past. So an object's
+// number is above a RECOUNT's just if it has been allocated or listed since.
+pub spec fn Heaps.numbers_objects(self, run: Run) -> Bool {
+  every address: u64 {
+    if @objects.row((run.id, address)) is some(object) { object.sequence <= run.last_sequence }
+  }
+}
+
+// Whether an event's address holds just what that event left there, or its step of a recount has
+// been taken.
+pub spec fn Heaps.reflects(self, run: Run, event: Event) -> Bool {
   match event.action {
     :allocate(address, bytes, site) | :alive(address, bytes, site, _) => {
-      @objects.row((run, address)) is some(object)
+      @object_at(run, address) is some(object)
         and object.born == (if event.action is :alive(_, _, _, born) { born } else { event.uptime })
         and object.bytes == bytes
         and object.sequence == event.sequence
-        and @sites.row((run, site)) == object.site
+        and @sites.row((run.id, site)) == object.site
     }
-    :release(address) => @objects.row((run, address)) is none
-    :tick | :begin_recount | :end_recount => true
+    :release(address) => @object_at(run, address) is none
+    :begin_recount => run.last_recount >= event.sequence
+    :end_recount => every address: u64 {
+      if run.last_lost < run.last_recount < event.sequence
+          and @object_at(run, address) is some(object) {
+        object.sequence >= run.last_recount
+      }
+    }
+    :tick => true
   }
 }
 
 // The object that an event ends, if its lifetime is evidence of a cache: it's known, and it lasted
-// a minute or more. `run` is already past the event.
-spec fn Heaps.expired_by(self, run: Run, event: Event) -> Object? {
-  object = try @objects.row((run.id, try event.address()))
+// a minute or more. The event takes the run from `was` to `run`.
+spec fn Heaps.expired_by(self, was: Run, run: Run, event: Event) -> Object? {
+  object = try @object_at(was, try event.address())
   is_known = event.action is :release(_)
     or (event.action is :allocate(_, _, _) and not run.is_uncertain(object.sequence))
   if is_known and object.born <= event.uptime - 60_000 { object } else { none }
@@ -92,6 +124,10 @@ spec fn Heaps.expired_by(self, run: Run, event: Event) -> Object? {
 pub fn Heaps.record(edit self, edit run: Run, event: Event) {
   spec is_repeat = event.sequence <= old run.last_sequence
   spec follows_gap = event.sequence > old run.last_sequence + 1
+  spec completes_recount = event.action is :end_recount
+    and not is_repeat
+    and not follows_gap
+    and old run.last_recount > old run.last_lost
 
   // **Repeats.** An event that's sent again changes nothing, and nor does one that's refused.
   claim if is_repeat or fails { identical(self, old self) and run == old run }
@@ -106,11 +142,44 @@ pub fn Heaps.record(edit self, edit run: Run, event: Event) {
   // **Reuse.** An allocation or a listing makes a new and certain object, whatever was at its
   // address. A release ends the object there. None of them touches any other.
   claim if succeeds and not is_repeat {
-    @reflects(run.id, event) and not run.is_uncertain(event.sequence) and match event.address() {
-      some(address) => @objects.differs_only_at(old @objects, (run.id, address))
-      none => identical(self, old self)
+    @reflects(run, event) and not run.is_uncertain(event.sequence)
+  }
+
+  claim if event.address() is none { identical(self, old self) }
+
+  // Nor does any other event, except a RECOUNTED with no gap since the latest RECOUNT.
+  claim every address: u64 {
+    completes_recount
+      or event.address() == address
+      or @object_at(run, address) == (old self).object_at(old run, address)
+  }
+
+  // **Recounts.** That one keeps just the objects that were allocated or listed since, as they
+  // were, and none of them is uncertain.
+  claim if succeeds and completes_recount {
+    every address: u64 {
+      if (old self).object_at(old run, address) is some(object)
+          and object.sequence >= run.last_recount {
+        @object_at(run, address) == object and not run.is_uncertain(object.sequence)
+      } else {
+        @object_at(run, address) is none
+      }
     }
   }
+
+  claim run.last_recount
+    == if succeeds and not is_repeat and event.action is :begin_recount {
+      event.sequence
+    } else {
+      old run.last_recount
+    }
+
+  claim run.last_lost
+    == if succeeds and follows_gap { event.sequence - 1 } else { old run.last_lost }
+  claim if (old self).numbers_objects(old run) { @numbers_objects(run) }
+
+  // Taking the room of what it ended never takes a run over its quota.
+  claim @objects.count_in(:under(run.id)) <= max((old @objects).count_in(:under(run.id)), 500_000)
 
   // A site keeps its number, so its objects stay its own.
   claim every key: (RunId, Site) {
@@ -131,7 +200,9 @@ pub fn Heaps.record(edit self, edit run: Run, event: Event) {
   }
 
   // **Caches.** Each expired object counts once, toward its own site, and nothing else does.
-  claim if succeeds and not is_repeat and (old self).expired_by(run, event) is some(object) {
+  claim if succeeds
+      and not is_repeat
+      and (old self).expired_by(old run, run, event) is some(object) {
     key = (run.id, object.site, rounded_age(event.uptime - object.born))
     @released.differs_only_at(old @released, key)
       and @released.row(key) is some(total)
@@ -172,7 +243,7 @@ pub fn Heaps.has_room_for(self, run: Run, action: Action) -> Bool {
     == not (action is :allocate(at, _, name) | :alive(at, _, name, _)
       and ((@objects.row((run.id, at)) is none
           and @objects.count_in(:under(run.id)) >= 500_000
-          and not @has_unlisted(run))
+          and not (any address: u64 { @is_unlisted(run, address) }))
         or (@sites.row((run.id, name)) is none and @sites.count_in(:under(run.id)) >= 10_000)))
 
   :allocate(address, _, site) | :alive(address, _, site, _) = action else return true
@@ -183,14 +254,28 @@ pub fn Heaps.has_room_for(self, run: Run, action: Action) -> Bool {
 }
 
 pub fn Heaps.census(self, run: Run) -> Census {
+  claim result.objects
+    == @objects_of(run.id).count(((_, object)) => object.sequence >= run.ended_before)
+  claim result.uncertain == @objects_of(run.id)
+    .count(((_, object)) => run.ended_before <= object.sequence < run.last_lost)
+
   var objects = 0, uncertain = 0
+  spec var seen: List<ObjectRow> = []
   for row in @objects.all().under(run.id) {
+    invariant walks.is_partway(@objects_of(run.id), seen, _rest.rows_left())
+    invariant objects == seen.count(((_, object)) => object.sequence >= run.ended_before)
+    invariant uncertain
+      == seen.count(((_, object)) => run.ended_before <= object.sequence < run.last_lost)
+
+    spec seen += [(row.key(), row.value())]
+    prove @objects_of(run.id).has((row.key(), row.value()))
     sequence = row.value().sequence
     if run.has_ended(sequence) { continue }
     objects += 1
     if run.is_uncertain(sequence) { uncertain += 1 }
   }
 
+  proof same_members_sorted(seen, @objects_of(run.id), (a, b) => a.0 < b.0)
   Census { objects, uncertain }
 }
 
@@ -247,18 +332,29 @@ fn rounded_age(age: Millis) -> Millis {
   age - age % step
 }
 
-// Whether there's still a row for an object that a recount has ended.
-spec fn Heaps.has_unlisted(self, run: Run) -> Bool {
-  any address: u64 {
-    @objects.row((run.id, address)) is some(object) and object.sequence < run.ended_before
-  }
+// Whether an address still has the row of an object that a recount has ended.
+spec fn Heaps.is_unlisted(self, run: Run, address: u64) -> Bool {
+  @objects.row((run.id, address)) is not none and @object_at(run, address) is none
 }
 
 // Returns the addresses of a batch of those rows.
 fn Heaps.some_unlisted(self, run: Run) -> List<u64> {
+  claim every address in result { @is_unlisted(run, address) }
+  claim if result.size != rows_per_removal {
+    every address: u64 {
+      if @is_unlisted(run, address) { result.has(address) }
+    }
+  }
+
   var addresses = List<u64>()
   if run.ended_before == 0 { return addresses }
   for row in @objects.all().under(run.id) {
+    invariant every address: u64 {
+      if @is_unlisted(run, address) and _rest.rows_left().get((run.id, address)) is none {
+        addresses.has(address)
+      }
+    }
+
     if run.has_ended(row.value().sequence) { addresses.push(row.key().1) }
     if addresses.size == rows_per_removal { break }
   }
@@ -268,8 +364,26 @@ fn Heaps.some_unlisted(self, run: Run) -> List<u64> {
 
 // Removes a batch of them, and returns whether there may be more.
 pub fn Heaps.remove_some_unlisted(edit self, edit run: Run) -> Bool {
+  claim @looks_unchanged(run, old self, old run)
+  claim run == Run { ..old run, ended_before: run.ended_before }
+  claim identical(@sites, old @sites) and identical(@released, old @released)
+  claim every key: (RunId, u64) {
+    @objects.row(key) == (old @objects).row(key) or (key.0 == run.id and @objects.row(key) is none)
+  }
+
+  claim @objects.count_in(:under(run.id)) <= (old @objects).count_in(:under(run.id))
+  claim if any address: u64 { (old self).is_unlisted(old run, address) } {
+    @objects.count_in(:under(run.id)) < (old @objects).count_in(:under(run.id))
+  }
+
   addresses = @some_unlisted(run)
-  for address in addresses { @objects.remove((run.id, address)) }
+  for done, address in addresses {
+    invariant done > 0 or identical(@objects, old @objects)
+    invariant done == 0
+      or @objects.count_in(:under(run.id)) < (old @objects).count_in(:under(run.id))
+
+    @objects.remove((run.id, address))
+  }
 
   if addresses.size == rows_per_removal { return true }
   run.ended_before = 0

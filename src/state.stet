@@ -60,7 +60,8 @@ spec fn State.follows(self, before: State) -> Bool {
           or (run.last_sequence == was.last_sequence
             and run.last_lost == was.last_lost
             and run.uptime == was.uptime
-            and @heaps.agrees_on(before.heaps, run.id))
+            and run.last_recount == was.last_recount
+            and @heaps.looks_unchanged(run, before.heaps, was))
       }
       (_, some(run)) => run.id > before.last_run_id and @heaps.has_nothing_of(run.id)
       (_, none) => true
@@ -73,7 +74,9 @@ spec fn State.is_valid(self) -> Bool {
     and @uses_only_given_ids()
     and @sweeps_only_ended_runs()
     and every key: InstanceKey {
-      if @runs.row(key) is some(run) { @heaps.numbers_sites(run.id) }
+      if @runs.row(key) is some(run) {
+        @heaps.numbers_sites(run.id) and @heaps.numbers_objects(run)
+      }
     }
 }
 
@@ -276,6 +279,15 @@ pub fn State.record(
   claim @runs.differs_only_at(old @runs, key) and identical(@postmortems, old @postmortems)
   claim every other: RunId { other == id or @heaps.agrees_on(old @heaps, other) }
 
+  // Sites and objects stay numbered as they should be.
+  claim every any_run: RunId {
+    if (old @heaps).numbers_sites(any_run) { @heaps.numbers_sites(any_run) }
+  }
+
+  claim if succeeds and (old @runs).row(key) is some(was) and (old @heaps).numbers_objects(was) {
+    @heaps.numbers_objects(result.0)
+  }
+
   // **Confirming.** The run that's returned is the one that's saved. It's past every event, unless
   // one goes back in time or over a quota, and never past the last that was sent.
   claim if succeeds and (old @runs).row(key) is some(was) {
@@ -295,20 +307,29 @@ pub fn State.record(
       }
   }
 
-  // Each event that it's newly past has taken effect.
+  // Each event that it's newly past has taken effect, though a later recount may end its object.
   claim if succeeds and (old @runs).row(key) is some(was) {
     every at, event in batch {
       if event.sequence <= result.0.last_sequence
           and events.is_last_word(batch, at, was.last_sequence) {
-        @heaps.reflects(id, event)
+        @heaps.reflects(result.0, event)
+          or (event.action is not :release(_)
+            and event.sequence < result.0.last_recount
+            and batch.any(each => each.action is :end_recount))
       }
     }
   }
 
-  // An object is left alone unless an event names its address.
-  claim every address: u64 {
-    batch.any(event => event.address() == address)
-      or @heaps.objects.row((id, address)) == (old @heaps).objects.row((id, address))
+  // An object is left alone unless an event names its address, or a whole recount leaves it out.
+  claim if succeeds and (old @runs).row(key) is some(was) {
+    every address: u64 {
+      batch.any(event => event.address() == address)
+        or @heaps.object_at(result.0, address) == (old @heaps).object_at(was, address)
+        or (@heaps.object_at(result.0, address) is none
+          and (old @heaps).object_at(was, address) is some(object)
+          and object.sequence < result.0.last_recount
+          and completes_recount(was, batch))
+    }
   }
 
   // **Repeats.** It never goes back, and a batch that takes it no further has no effect.
@@ -352,6 +373,8 @@ pub fn State.record(
       any at in 0..done { batch[at].sequence == run.last_sequence }
     }
 
+    invariant if run.last_recount > run.last_lost { is_recounting(first, batch, run.last_sequence) }
+
     @heaps.record(edit run, event) catch reason {
       rejection = reason
       break
@@ -361,6 +384,24 @@ pub fn State.record(
   run.heard_at = now
   @runs.put(key, run)
   (run, rejection)
+}
+
+// Whether `batch` has a new RECOUNTED, and no number was skipped between a RECOUNT and it.
+spec fn completes_recount(run: Run, batch: [Event]) -> Bool {
+  any event in batch {
+    event.action is :end_recount
+      and event.sequence > run.last_sequence
+      and is_recounting(run, batch, event.sequence)
+  }
+}
+
+spec fn is_recounting(run: Run, batch: [Event], last: Int) -> Bool {
+  (run.last_recount > run.last_lost and events.has_all(batch, run.last_sequence + 1, last))
+    or any event in batch {
+      event.action is :begin_recount
+        and run.last_sequence < event.sequence <= last
+        and events.has_all(batch, event.sequence, last)
+    }
 }
 
 // ## Sweeping
