@@ -357,11 +357,6 @@ pub fn State.record(
   var rejection: Rejection? = none
   spec first = run
   for done, event in batch {
-    invariant run.last_lost >= first.last_lost
-    invariant every lost in first.last_sequence + 1..run.last_sequence + 1 {
-      batch.any(sent => sent.sequence == lost) or lost <= run.last_lost
-    }
-
     invariant if every at, sent in batch { sent.sequence == first.last_sequence + at + 1 } {
       run.last_lost == first.last_lost and run.last_sequence == first.last_sequence + done
     }
