@@ -17,6 +17,7 @@ None.
 11. A `HELLO` whose start time is earlier than the current run's never ends or changes that run.
 12. After a recount with no gap in it, the run has exactly the objects that were listed or allocated during it and not released or replaced since, with their true ages, and none is uncertain.
 13. A recount that's unfinished, or has a gap in it, never ends an object at an address that none of its events named.
+14. A move keeps its object's age, size and site, and changes no object at any other address than its two.
 
 ## Other rules
 - Each instance says how long its startup lasts.
@@ -27,7 +28,10 @@ None.
 - The events before a refused line are saved, so the next `HELLO` shows which one was refused. An instance that skips it makes a gap.
 - At a quota an `ALLOC` or `ALIVE` gets `ERR full`. It isn't quietly dropped, which would make the worst leak look as if it had stopped.
 - A release of an unknown address is ignored.
-- An object stays uncertain until it's released, an `ALLOC` or `ALIVE` names its address, a recount ends it or its run ends.
+- An object stays uncertain until it's released, an `ALLOC`, `ALIVE` or `MOVE` ends it by reusing its address, a recount ends it or its run ends. Moving it doesn't make it certain, since `from` may have been reused in the gap.
+- Moving an object never counts toward `cycling`. Whatever was at `to` ends as when an `ALLOC` reuses its address, even if `from` is empty. A move to the same address changes no object.
+- A `MOVE` doesn't list its object in a recount, as rule 12 requires. One that was listed stays listed at its new address, and one that a recount has ended can't be moved back to life.
+- Like a `FREE`, a `MOVE` is accepted at a run's quota, and while `ALLOC` is refused for lack of memory.
 - An object that an `ALIVE` replaces or a `RECOUNTED` ends never counts toward `cycling`.
 - `RECOUNT` and `RECOUNTED` are never refused for lack of room, and what a recount ends leaves every report and the quota at once.
 - A silent instance is reported as of its latest event.
