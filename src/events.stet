@@ -5,6 +5,7 @@ pub type Action =
   | allocate(address: u64, bytes: Bytes, site: Site)
   | alive(address: u64, bytes: Bytes, site: Site, born: Millis)  // It was allocated at `born`.
   | release(address: u64)
+  | move(from: u64, to: u64)
   | tick  // Nothing happened, but time passed.
   | begin_recount
   | end_recount
@@ -13,9 +14,11 @@ pub data Event { sequence: Sequence, uptime: Millis, action: Action }
 
 pub fn Event.bounds_recount(self) -> Bool { @action is :begin_recount | :end_recount }
 
+// The address whose object the event would end.
 pub spec fn Event.address(self) -> u64? {
   match @action {
     :allocate(address, _, _) | :alive(address, _, _, _) | :release(address) => address
+    :move(_, to) => to
     :tick | :begin_recount | :end_recount => none
   }
 }

@@ -100,6 +100,7 @@ pub spec fn Heaps.reflects(self, run: Run, event: Event) -> Bool {
         and @sites.row((run.id, site)) == object.site
     }
     :release(address) => @object_at(run, address) is none
+    :move(from, to) => from == to or @object_at(run, from) is none
     :begin_recount => run.last_recount >= event.sequence
     :end_recount => every address: u64 {
       if run.last_lost < run.last_recount < event.sequence
@@ -233,6 +234,7 @@ pub fn Heaps.record(edit self, edit run: Run, event: Event) {
       @place(edit run, address, Object { site, bytes, born, sequence: event.sequence })
     }
     :release(address) => @release(run, address)
+    :move(from, to) => @move(run, from, to)
     :tick | :begin_recount | :end_recount => {}
   }
 }
@@ -285,12 +287,27 @@ fn Heaps.live_object(self, run: Run, address: u64) -> Object? {
 }
 
 fn Heaps.allocate(edit self, edit run: Run, address: u64, object: Object) {
-  // The address's last object ends here. If it's uncertain, nobody knows how long it lived.
+  @note_reuse(run, address)
+  @place(edit run, address, object)
+}
+
+// The object keeps its `sequence`, so it's no more certain than it was, and no more listed.
+fn Heaps.move(edit self, run: Run, from: u64, to: u64) {
+  if from == to { return }
+  @note_reuse(run, to)
+  if @live_object(run, from) is some(object) {
+    @objects.remove((run.id, from))
+    @objects.put((run.id, to), object)
+  } else {
+    @objects.remove((run.id, to))
+  }
+}
+
+// The address's last object ends here. If it's uncertain, nobody knows how long it lived.
+fn Heaps.note_reuse(edit self, run: Run, address: u64) {
   if @live_object(run, address) is some(previous) and not run.is_uncertain(previous.sequence) {
     @note_release(run, previous)
   }
-
-  @place(edit run, address, object)
 }
 
 fn Heaps.place(edit self, edit run: Run, address: u64, object: Object) {

@@ -540,3 +540,90 @@ test "whatever fails during a recount, it ends all that it should or nothing, an
     expect report_on_x(["verdict", "samples", "gaps"]) == "verdict=leak samples=8 gaps=1"
   })
 }
+
+// ## Moves
+
+fn send_the_ten() { expect send("web", "{hello}\n{the_ten()}") == "OK next=1" }
+
+// Sends events from number `first` on, and then a TICK, which has to confirm them all.
+fn confirm(first: Int, events: [Text]) {
+  expect send("web", numbered(first, events + ["TICK"])) == "OK next={first + events.size + 1}"
+}
+
+// The verdict, live bytes and name of each site.
+fn sites() -> List<Text> {
+  send("dev", "SITES shop").lines()[1..].map(line => fields(line, ["verdict", "live", "site"]))
+}
+
+fn expect_x_as_it_was() { expect send("dev", "SITES shop") == "OK 1\n{x_leaks}" }
+
+// Moves each of the ten up by 0x100.
+fn compaction() -> List<Text> {
+  List.filled_by(10, i => "MOVE {(i + 1).hex(1)} {(i + 0x101).hex(1)}")
+}
+
+test "a moved object keeps its age, and is released at its new address and not its old one" {
+  with_server(() => {
+    send_the_ten()
+    confirm(11, compaction())
+    expect_x_as_it_was()
+    expect report_on_x(["samples", "since_ms"]) == "samples=10 since_ms=3600000"
+    confirm(22, ["FREE 2"])
+    expect_x_as_it_was()
+    confirm(24, ["FREE 102"])
+    expect sites() == ["verdict=cycling live=576000 site=x"]
+  })
+}
+
+test "a move ends the object that it lands on, which counts as a release" {
+  with_server(() => {
+    send_the_ten()
+    confirm(11, ["ALLOC b 5 1000 y", "MOVE b 2"])
+    expect sites() == ["verdict=cycling live=576000 site=x", "verdict=young live=5000 site=y"]
+    confirm(14, ["FREE 2"])
+    expect sites() == ["verdict=cycling live=576000 site=x", "verdict=clear live=0 site=y"]
+  })
+}
+
+test "a move to the same address changes nothing, and one from an empty address empties the other" {
+  with_server(() => {
+    send_the_ten()
+    confirm(11, ["MOVE 2 0x02", "MOVE ff ee"])
+    expect_x_as_it_was()
+    confirm(14, ["MOVE ff a"])
+    expect sites() == ["verdict=leak live=576000 site=x"]
+  })
+}
+
+test "a moved object is still from startup, and its old address is free for another" {
+  with_server(() => {
+    _ = send("web", "{hello}\nALLOC 1 50 1 5 1000 z")
+    confirm(2, ["MOVE 1 2", "ALLOC 1 64 1000 y"])
+    expect sites() == ["verdict=young live=64000 site=y", "verdict=startup live=5000 site=z"]
+  })
+}
+
+test "moves outlast a restart of the collector, and aren't made again when they're resent" {
+  with_server(() => {
+    send_the_ten()
+    moves = numbered(11, ["MOVE 1 b", "MOVE 2 1", "TICK"])
+    expect send("web", moves) == "OK next=14"
+    power_loss()
+    start([])
+    expect send("after", "{hello}\n{moves}") == "OK next=14\nOK next=14"
+    expect_x_as_it_was()
+    expect send("after", numbered(14, ["FREE b", "TICK"])) == "OK next=16"
+    expect report_on_x(["verdict", "samples"]) == "verdict=young samples=9"
+  })
+}
+
+test "a MOVE is refused as any other event is" {
+  with_server(() => {
+    send_the_ten()
+    expect send("web", "MOVE 11 36000000 1 zz").starts_with("ERR invalid")
+    expect send("second", "{hello}\nMOVE 11 36000000 1").starts_with("OK next=11\nERR unknown")
+    expect send("third", "{hello}\nMOVE 11 0 1 2").starts_with("OK next=11\nERR backward")
+    expect_x_as_it_was()
+    expect send("stranger", "MOVE 1 0 1 2").starts_with("ERR no_hello")
+  })
+}

@@ -30,6 +30,9 @@ pub fn parse(line: [u8]) -> Request {
       event(sequence, uptime, :alive(parse_address(address), parse_bytes(size, weight), site, born))
     }
     ["FREE", sequence, uptime, address] => event(sequence, uptime, :release(parse_address(address)))
+    ["MOVE", sequence, uptime, from, to] => {
+      event(sequence, uptime, :move(parse_address(from), parse_address(to)))
+    }
     ["TICK", sequence, uptime] => event(sequence, uptime, :tick)
     ["RECOUNT", sequence, uptime] => event(sequence, uptime, :begin_recount)
     ["RECOUNTED", sequence, uptime] => event(sequence, uptime, :end_recount)

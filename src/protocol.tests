@@ -21,6 +21,12 @@ test "an address is the same however it's spelled" {
     == :event(Event { sequence: 1, uptime: 0, action: :release(0xab) })
 }
 
+test "a MOVE has two addresses, which are written as in a FREE" {
+  expect parse(
+    "MOVE 7 1500 {each("ab", "0x00AB")} {each("ffffffffffffffff", "0XFFFFFFFFFFFFFFFF")}"
+  ) == :event(Event { sequence: 7, uptime: 1_500, action: :move(0xab, 0xffff_ffff_ffff_ffff) })
+}
+
 test "a HELLO may end with a start time" {
   hello = Hello { service: "shop", instance: "web", run: "first", startup: 5 }
   started = each(0, Int.max_value())
@@ -32,6 +38,7 @@ test "a HELLO may end with a start time" {
 test "a line of the wrong shape isn't a command" {
   expect parse(each("", "tick 1 0", "TICK 1", "FREE 1 0 a b", "ALLOC 1 0 a 8 1")) fails :unknown
   expect parse("{each("RECOUNT", "RECOUNTED")} {each("1", "1 0 0")}") fails :unknown
+  expect parse("MOVE 1 0 {each("", "a", "a b c")}") fails :unknown
 }
 
 test "a field that's malformed or out of range is refused" {
@@ -47,6 +54,8 @@ test "a field that's malformed or out of range is refused" {
     "TICK 1 18446744073709551615",
     "FREE 1 0 0x",
     "FREE 1 0 0x10000000000000000",
+    "MOVE 1 0 zz 1",
+    "MOVE 1 0 1 0x10000000000000000",
     "ALLOC 1 0 a 8 0 site",
     "ALLOC 1 0 a 1099511627777 1 site",
     "ALLOC 1 0 a 4294967296 4294967296 site",
@@ -67,7 +76,15 @@ test "a name may have 255 bytes, and a site 1,024" {
 
 test "no line makes the parser panic" (rest: List<u8>) {
   _ = parse(concat([
-    each("", "HELLO a b c ", "HELLO a b c 0 ", "FREE 1 1 ", "ALLOC 1 1 a 1 1 ", "ALIVE 1 1 a "),
+    each(
+      "",
+      "HELLO a b c ",
+      "HELLO a b c 0 ",
+      "FREE 1 1 ",
+      "MOVE 1 1 a ",
+      "ALLOC 1 1 a 1 1 ",
+      "ALIVE 1 1 a ",
+    ),
     rest,
   ])) catch _ {
     return
