@@ -445,6 +445,32 @@ test "a site that holds no bytes from after startup isn't in the postmortem" {
   expect postmortem_of([(1_000, 9, "startup"), (1_000, 9, "settled"), (hour, 0, "settled")]) == []
 }
 
+// ## A heap that's compacted
+
+// A compaction puts the newest object first, since a verdict mustn't go by the order of addresses.
+test "three weeks of nightly compactions change no daily report on a steady leak" {
+  var still = State(), compacted = State(), addresses = List<Int>(), sequence = 0
+  for hours in 1..=21 * 24 {
+    uptime = hours * hour
+    send(edit still, cart, ["ALLOC {hours} {uptime} {hours} {64 + hours % 7} 1000 x"])
+    sequence += 1
+    send(edit compacted, cart, ["ALLOC {sequence} {uptime} {hours} {64 + hours % 7} 1000 x"])
+    addresses.push(hours)
+    if hours % 24 != 0 { continue }
+
+    for i, edit address in addresses {
+      to = 1_000 * hours - i
+      sequence += 1
+      send(edit compacted, cart, ["MOVE {sequence} {uptime} {address} {to}"])
+      address = to
+    }
+
+    expect ask(compacted, "SUSPECTS shop").map(line => fields(line, ["verdict"]))
+      == ["verdict=leak"]
+    expect ask(compacted, "EVIDENCE shop x") == ask(still, "EVIDENCE shop x")
+  }
+}
+
 // ## A simulated service
 
 const day = 24 * hour

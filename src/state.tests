@@ -85,6 +85,45 @@ test "an object that a recount ended is never released or made uncertain later" 
   expect state.heaps.released.size() == 0
 }
 
+test "a moved object is as certain as it was, whatever it lands on" {
+  var state = State()
+  send(edit state, web_1, ["ALLOC 1 10 a 1 1 x", "ALLOC 2 10 b 2 1 x"])
+  send(edit state, web_1, ["ALLOC 4 20 c 3 1 x", "ALLOC 5 20 d 4 1 x"])
+  send(edit state, web_1, ["MOVE 6 30 a c", "MOVE 7 30 d b"])
+  expect state.alive(web_1) == ["4@20", "1@10?"]
+  send(edit state, web_1, ["MOVE 9 30 b d"])
+  expect state.alive(web_1) == ["1@10?", "4@20?"]
+}
+
+test "only what a move lands on is a release, and not if it's uncertain" {
+  (from, follows_gap) = (each("a", "ff"), each(false, true))
+  var state = State()
+  send(edit state, web_1, ["ALLOC 1 10 a 8 1 x", "ALLOC 2 {hour - 65_536} b 16 1 y"])
+  send(edit state, web_1, ["MOVE {if follows_gap { 4 } else { 3 }} {hour} {from} b"])
+  expect state.heaps.released.all().to_list()
+    == if follows_gap { [] } else { [((1, 1, 65_536), 16)] }
+}
+
+test "a move doesn't list its object in a recount, and one that was listed stays listed" {
+  var state = State()
+  send(edit state, web_1, ["ALLOC 1 10 a 1 1 x", "ALLOC 2 10 b 2 1 x", "ALLOC 3 10 c 3 1 x"])
+  send(edit state, web_1, ["RECOUNT 5 20", "ALIVE 6 20 a 10 1 1 x"])
+  send(edit state, web_1, ["MOVE 7 20 a d", "MOVE 8 20 b a", "MOVE 9 20 c e"])
+  send(edit state, web_1, ["ALIVE 10 20 e 10 3 1 x", "RECOUNTED 11 20"])
+  expect state.alive(web_1) == ["1@10", "3@10"]
+}
+
+test "an object that a recount ended can't be moved, or released by a move" {
+  var state = State()
+  send(edit state, web_1, ["ALLOC 1 {hour} a 1 1 x", "ALLOC 2 {hour} b 2 1 x"])
+  send(edit state, web_1, ["RECOUNT 3 {2 * hour}", "ALLOC 4 {2 * hour} c 3 1 x"])
+  send(edit state, web_1, ["RECOUNTED 5 {2 * hour}", "MOVE 6 {2 * hour} c b"])
+  expect state.alive(web_1) == ["3@{2 * hour}"]
+  send(edit state, web_1, ["MOVE 7 {2 * hour} a b"])
+  expect state.alive(web_1) == []
+  expect state.heaps.released.size() == 0
+}
+
 test "an event that's sent again changes nothing" {
   var state = State()
   send(edit state, web_1, ["ALLOC 1 10 a 8 1 x", "FREE 2 20 a", "ALLOC 3 30 a 8 1 x"])
@@ -165,6 +204,7 @@ type Step =
   | allocate(Slot, u8, Place)
   | list(Slot, u8, Place, age: u8)
   | release(Slot)
+  | move(from: Slot, to: Slot)
   | begin_recount
   | end_recount
   | lose_event
@@ -204,6 +244,18 @@ fn Model.take_step(edit self, step: Step) -> List<Text> {
     :release(slot) => {
       @slots[slot] = none
       [@emit("FREE", "{slot}")]
+    }
+    :move(from, to) => {
+      // It's the same object, so whether it was listed goes with it.
+      object = @slots[from].take()
+      @slots[to] = object
+      if edit @named is some(named) {
+        was_named = named.has(from)
+        named.retain(slot => slot != from and slot != to)
+        if was_named { named.push(to) }
+      }
+
+      [@emit("MOVE", "{from} {to}")]
     }
     :begin_recount => {
       @named = some([])
@@ -315,6 +367,13 @@ test "two instances' live objects and reports agree with a plain model" (
   expect_same_as_model(steps)
 }
 
+fn expect_same_in_every_order(start: [Step], steps: [Step], count: Size) {
+  for order in 0..steps.size.pow(count) {
+    chosen = List.filled_by(count, i => steps[order / steps.size.pow(i) % steps.size])
+    expect_same_as_model((start + chosen).map(step => (true, step)))
+  }
+}
+
 // Drawn steps seldom make a whole recount.
 test "so does every order of a recount's first five steps" {
   steps: List<Step> = [
@@ -325,11 +384,21 @@ test "so does every order of a recount's first five steps" {
     :release(1),
     :sweep,
   ]
-  start: List<Step> = [:allocate(0, 1, :cart), :allocate(1, 2, :cache)]
-  for order in 0..6.pow(5) {
-    chosen = List.filled_by(5, i => steps[order / 6.pow(i) % 6])
-    expect_same_as_model((start + chosen).map(step => (true, step)))
-  }
+  expect_same_in_every_order([:allocate(0, 1, :cart), :allocate(1, 2, :cache)], steps, 5)
+}
+
+test "so does every order of four steps in a recount whose objects move" {
+  steps: List<Step> = [
+    :end_recount,
+    :lose_event,
+    :list(0, 4, :cart, 9),
+    :move(0, 1),
+    :move(1, 2),
+    :move(2, 0),
+    :sweep,
+  ]
+  start: List<Step> = [:allocate(0, 1, :cart), :allocate(1, 2, :cache), :begin_recount]
+  expect_same_in_every_order(start, steps, 4)
 }
 
 // ## The quota of postmortems
