@@ -627,3 +627,25 @@ test "a MOVE is refused as any other event is" {
     expect send("stranger", "MOVE 1 0 1 2").starts_with("ERR no_hello")
   })
 }
+
+test "while memory is short, a whole compaction is accepted" {
+  with_server(() => {
+    objects = List.filled_by(5_000, i => "ALLOC {(i + 1).hex(1)} 64 1000 x")
+    _ = send("web", hello)
+    confirm(1, objects)
+    runtime.simulate_memory_shortage(true)
+    confirm(5_002, List.filled_by(5_000, i => "MOVE {(i + 1).hex(1)} 7fffffff{(i + 1).hex(8)}"))
+    expect send("web", numbered(10_003, objects[..1])) == "ERR down try again later"
+    expect report_on_x(["samples"]) == "samples=5000"
+  })
+}
+
+test "so is a single move, wherever it lands" {
+  (event, samples) = each(("MOVE 1 ffffffffffffffff", 10), ("MOVE 1 2", 9), ("MOVE ff 2", 9))
+  with_server(() => {
+    send_the_ten()
+    runtime.simulate_memory_shortage(true)
+    confirm(1 << 40, [event])
+    expect report_on_x(["samples"]) == "samples={samples}"
+  })
+}
