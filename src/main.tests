@@ -649,3 +649,34 @@ test "so is a single move, wherever it lands" {
     expect report_on_x(["samples"]) == "samples={samples}"
   })
 }
+
+// Making any of these twice would end an object, since each lands where the one before began.
+fn slide_down() -> Text {
+  numbered(11, List.filled_by(10, i => "MOVE {(i + 1).hex(1)} {i}") + ["TICK"])
+}
+
+test "a compaction that's sent on several connections at once is made once" {
+  with_server(() => {
+    send_the_ten()
+    simulate(only: [], () => {
+      replies = tasks.map_index(3, i => send("copy-{i}", "{hello}\n{slide_down()}"))
+      expect replies.all(reply => reply.ends_with("OK next=22"))
+    })
+
+    expect_x_as_it_was()
+  })
+}
+
+test "whatever fails during a compaction, no object is lost or doubled, and it can be resent" {
+  with_server(() => {
+    send_the_ten()
+    reply = simulate(() => send("first try", "{hello}\n{slide_down()}"))
+    expect send("asking", hello) == "OK next=22" or not reply.ends_with("OK next=22")
+    expect_x_as_it_was()
+
+    expect send("second try", "{hello}\n{slide_down()}").ends_with("OK next=22")
+    expect_x_as_it_was()
+    expect send("second try", numbered(22, ["FREE 0", "FREE a", "TICK"])) == "OK next=25"
+    expect report_on_x(["verdict", "samples"]) == "verdict=young samples=9"
+  })
+}
