@@ -14,7 +14,7 @@ pub data Event { sequence: Sequence, uptime: Millis, action: Action }
 
 pub fn Event.bounds_recount(self) -> Bool { @action is :begin_recount | :end_recount }
 
-// The address whose object the event would end.
+// The address that the event fills or empties. A move also empties the one that it comes from.
 pub spec fn Event.address(self) -> u64? {
   match @action {
     :allocate(address, _, _) | :alive(address, _, _, _) | :release(address) => address
@@ -23,12 +23,24 @@ pub spec fn Event.address(self) -> u64? {
   }
 }
 
-// Whether the event at `at` is no repeat, and is the last in `batch` to name its address.
+pub spec fn Event.source(self) -> u64? {
+  if @action is :move(from, _) { from } else { none }
+}
+
+pub spec fn Event.names(self, address: u64) -> Bool {
+  @address() == address or @source() == address
+}
+
+// Whether the event at `at` is no repeat, and is the last in `batch` to name its addresses.
 pub spec fn is_last_word(batch: [Event], at: Int, last_sequence: Int) -> Bool {
   batch.get(at) is some(event)
     and event.sequence > last_sequence
     and (every earlier in 0..at { batch[earlier].sequence < event.sequence })
-    and (every later in at + 1..batch.size { batch[later].address() != event.address() })
+    and (every later in at + 1..batch.size {
+      batch[later].address() != event.address()
+        and not (event.address() is some(address) and batch[later].names(address))
+        and not (event.source() is some(from) and batch[later].names(from))
+    })
 }
 
 // Whether `batch` has an event with each number from `first` to `last`.

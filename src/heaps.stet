@@ -89,7 +89,7 @@ pub spec fn Heaps.numbers_objects(self, run: Run) -> Bool {
 }
 
 // Whether an event's address holds just what that event left there, or its step of a recount has
-// been taken.
+// been taken. What a move leaves at `to` depends on what came before, so it has claims of its own.
 pub spec fn Heaps.reflects(self, run: Run, event: Event) -> Bool {
   match event.action {
     :allocate(address, bytes, site) | :alive(address, bytes, site, _) => {
@@ -116,8 +116,8 @@ pub spec fn Heaps.reflects(self, run: Run, event: Event) -> Bool {
 // a minute or more. The event takes the run from `was` to `run`.
 spec fn Heaps.expired_by(self, was: Run, run: Run, event: Event) -> Object? {
   object = try @object_at(was, try event.address())
-  is_known = event.action is :release(_)
-    or (event.action is :allocate(_, _, _) and not run.is_uncertain(object.sequence))
+  is_reuse = event.action is :allocate(_, _, _) or (event.action is :move(from, to) and from != to)
+  is_known = event.action is :release(_) or (is_reuse and not run.is_uncertain(object.sequence))
   if is_known and object.born <= event.uptime - 60_000 { object } else { none }
 }
 
@@ -151,7 +151,7 @@ pub fn Heaps.record(edit self, edit run: Run, event: Event) {
   // Nor does any other event, except a RECOUNTED with no gap since the latest RECOUNT.
   claim every address: u64 {
     completes_recount
-      or event.address() == address
+      or event.names(address)
       or @object_at(run, address) == (old self).object_at(old run, address)
   }
 
@@ -181,6 +181,21 @@ pub fn Heaps.record(edit self, edit run: Run, event: Event) {
 
   // Taking the room of what it ended never takes a run over its quota.
   claim @objects.count_in(:under(run.id)) <= max((old @objects).count_in(:under(run.id)), 500_000)
+
+  // **Moves.** What was at `from` is at `to`, just as it was, and if nothing was then nothing is.
+  claim if succeeds and not is_repeat and event.action is :move(from, to) {
+    @object_at(run, to) == (old self).object_at(old run, from)
+  }
+
+  // A move takes no more of a quota. Nor does it make a site look like a cache, unless it lands on
+  // another object.
+  claim if event.action is :move(from, to) {
+    @objects.count_in(:under(run.id)) <= (old @objects).count_in(:under(run.id))
+      and identical(@sites, old @sites)
+      and if from == to or (old self).object_at(old run, to) is none {
+        identical(@released, old @released)
+      }
+  }
 
   // A site keeps its number, so its objects stay its own.
   claim every key: (RunId, Site) {

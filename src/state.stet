@@ -313,9 +313,33 @@ pub fn State.record(
       if event.sequence <= result.0.last_sequence
           and events.is_last_word(batch, at, was.last_sequence) {
         @heaps.reflects(result.0, event)
-          or (event.action is not :release(_)
+          or (event.action is not :release(_) | :move(_, _)
             and event.sequence < result.0.last_recount
             and batch.any(each => each.action is :end_recount))
+      }
+    }
+  }
+
+  // **Moves.** So an object that's moved once is at its new address, just as it was.
+  claim if succeeds and (old @runs).row(key) is some(was) {
+    every at, event in batch {
+      if event.action is :move(from, to)
+          and event.sequence <= result.0.last_sequence
+          and events.is_last_word(batch, at, was.last_sequence)
+          and (every earlier in 0..at { not batch[earlier].names(from) })
+          and batch.all(each => each.action is not :end_recount) {
+        @heaps.object_at(result.0, to) == (old @heaps).object_at(was, from)
+      }
+    }
+  }
+
+  // However often objects are moved, none of them looks new, or has another size or site.
+  claim if succeeds
+      and (old @runs).row(key) is some(was)
+      and batch.all(event => event.action is :move(_, _) | :release(_) | :tick) {
+    every address: u64 {
+      if @heaps.object_at(result.0, address) is some(object) {
+        any origin: u64 { (old @heaps).object_at(was, origin) == object }
       }
     }
   }
@@ -323,7 +347,7 @@ pub fn State.record(
   // An object is left alone unless an event names its address, or a whole recount leaves it out.
   claim if succeeds and (old @runs).row(key) is some(was) {
     every address: u64 {
-      batch.any(event => event.address() == address)
+      batch.any(event => event.names(address))
         or @heaps.object_at(result.0, address) == (old @heaps).object_at(was, address)
         or (@heaps.object_at(result.0, address) is none
           and (old @heaps).object_at(was, address) is some(object)
@@ -369,6 +393,14 @@ pub fn State.record(
     }
 
     invariant if run.last_recount > run.last_lost { is_recounting(first, batch, run.last_sequence) }
+
+    invariant if batch.all(each => each.action is not :end_recount) {
+      every address: u64 {
+        if every earlier in 0..done { not batch[earlier].names(address) } {
+          @heaps.object_at(run, address) == (old @heaps).object_at(first, address)
+        }
+      }
+    }
 
     @heaps.record(edit run, event) catch reason {
       rejection = reason
