@@ -680,3 +680,43 @@ test "whatever fails during a compaction, no object is lost or doubled, and it c
     expect report_on_x(["verdict", "samples"]) == "verdict=young samples=9"
   })
 }
+
+// ## A run name that repeats
+
+// Sends lines on a connection of their own.
+fn send_once(lines: Str) -> Text {
+  reply = send("once", lines)
+  close("once")
+  reply
+}
+
+test "a later process with the same run name is a restart, even after the collector restarts" {
+  with_server(() => {
+    expect send("first", "HELLO s w 1 600000 1000\n{the_ten()}\nTICK 11 36000000")
+      == "OK next=1\nOK next=12"
+    expect send("second", "HELLO s w 1 600000 2000") == "OK next=1"
+    expect send("second", "ALLOC 1 700000 ff 64 1000 y\nTICK 2 700000") == "OK next=3"
+    expect send_once("SITES s")
+      == "OK 1\nverdict=young growth_per_day=0 instances=1/1 live=64000 uncertain=0 site=y"
+    expect fields(send_once("POSTMORTEM s"), ["verdict", "samples", "run", "site"])
+      == "verdict=leak samples=10 run=1 site=x"
+    expect send("first", "TICK 12 36000000") == ended
+
+    power_loss()
+    start([])
+    expect send_once("HELLO s w 1 600000 1000") == ended
+    expect send_once("HELLO s w 1 600000 2000") == "OK next=3"
+    expect send_once("HELLO s w 1 600000") == "OK next=3"
+    expect send_once("HELLO s w 1 600000 3000\nSITES s") == "OK next=1\nOK 0"
+  })
+}
+
+test "the same name resumes with an earlier start time if it was never replaced, or with none" {
+  with_server(() => {
+    expect send_once("HELLO t w b 0 2000\nTICK 1 5") == "OK next=1\nOK next=2"
+    expect send_once("HELLO t w b 0 500") == "OK next=2"
+    expect send_once("HELLO t w c 0\nTICK 1 5") == "OK next=1\nOK next=2"
+    expect send_once("HELLO t w c 0 9000") == "OK next=2"
+    expect send_once("HELLO t w b 0 9000") == ended
+  })
+}
