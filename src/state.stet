@@ -117,6 +117,13 @@ pub fn State.greet(edit self, hello: Hello, now: Moment, min_period: Period) -> 
   // **Older processes.** One that started before the current run changes nothing at all.
   claim if is_older { identical(self, old self) }
 
+  // **Newer processes.** One that started after it never goes on from it, whatever its name.
+  claim if succeeds
+      and (old self).is_valid()
+      and is_earlier((old @runs).row(hello.key())?.started, hello.started) {
+    @heaps.has_nothing_of(result.id) and result.last_sequence == 0
+  }
+
   // **Restarts.** An instance that gives another run name has no objects, and nobody else is
   // touched.
   claim if succeeds {

@@ -32,6 +32,52 @@ test "a resuming HELLO with an earlier start time changes nothing" {
   expect state.greet(Hello { ..web_1, startup: 9, started: 2_000 }, now + 1s, hour).startup == 9
 }
 
+type RunName = a | b
+type Start = Int where 0 <= it <= 3
+type Greeting = resume | restart | ended
+
+// What a HELLO does, in README.md's words.
+fn expected_greeting(current: Hello, replaced: [Name], hello: Hello) -> Greeting {
+  (is_earlier, is_later) = match (hello.started, current.started) {
+    (some(own), some(other)) => (own < other, own > other)
+    else => (false, false)
+  }
+
+  was_replaced = replaced.last_items(16).has(hello.run)
+  if hello.run != current.run {
+    return if was_replaced or is_earlier { :ended } else { :restart }
+  }
+
+  if is_later { :restart } else if is_earlier and was_replaced { :ended } else { :resume }
+}
+
+test "whatever its name and start time, a process gets its own run or none" (
+  processes: List<(RunName, Start?)>,
+) {
+  var state = State(), current = Hello { ..web_1, run: "a", started: 1 }, replaced = List<Name>()
+  send(edit state, web_2, ["ALLOC 1 10 a 16 1 x"])
+  for (name, started) in processes {
+    send(edit state, current, hourly_leaks([("x", 8)]))
+    hello = Hello { ..web_1, run: name.name, started }
+    expected = expected_greeting(current, replaced, hello)
+    if expected is :ended {
+      expect state.greet(hello, now, hour) fails :ended
+    } else {
+      expect state.greet(hello, now, hour).next_sequence()
+        == if expected is :resume { 11 } else { 1 }
+    }
+
+    if expected is :restart {
+      replaced.push(current.run)
+      current = hello
+    }
+
+    expect state.alive(web_1).is_empty() == (expected is :restart)
+    expect state.postmortems.size() == replaced.size
+    expect state.alive(web_2) == ["16@10"]
+  }
+}
+
 test "at the quota a new instance is refused, and a known one can still restart" {
   var state = State()
   for i in 0..max_instances {
