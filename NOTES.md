@@ -6,7 +6,7 @@ None.
 ## Rules that must always hold
 1. Memory that was allocated only at startup is never called a leak. Alive or released, it never makes a site a suspect.
 2. A reused address is a new object, with nothing of the old one's age, size, site or uncertainty.
-3. A restart ends all of that instance's objects, and nobody else's.
+3. A restart ends all of that instance's objects and nobody else's, even under the same run name if its start time is later.
 4. An object whose release could have fallen in a gap is marked uncertain, and nothing is called a leak on the strength of such objects. One that an `ALIVE` lists can't have been released in an earlier gap.
 5. Code that leaves objects behind in period after period is a suspect. A single burst isn't, and nor is a cache that has settled or that's cycling, as README.md defines them.
 6. An event that was confirmed is never lost, and one that's sent again never counts twice.
@@ -35,7 +35,7 @@ None.
 - An object that an `ALIVE` replaces or a `RECOUNTED` ends never counts toward `cycling`.
 - `RECOUNT` and `RECOUNTED` are never refused for lack of room, and what a recount ends leaves every report and the quota at once.
 - A silent instance is reported as of its latest event.
-- An instance's last 16 replaced runs get `ERR ended` whatever their start time, so that a dying process can't end its successor. They're forgotten if its current run is ended for silence.
+- The names of an instance's last 16 replaced runs get `ERR ended` whatever their start time, so that a dying process can't end its successor. The current run's own name gets it only with an earlier time. Each restart counts toward the 16, even under one name. They're forgotten if its current run is ended for silence.
 - A run that was ended for silence may come back, and starts with no objects. Silence counts only while the collector is up, and starts again when it restarts. An instance whose `HELLO` or events can't be saved isn't silent, but one that can't get a connection is. Nothing from a replaced or older run breaks the current one's silence.
 - A `HELLO` that resumes a run may correct its `startup_ms`, unless it gives an earlier start time. Then it gets `OK` and corrects nothing, not even when the run was heard from, and the events that follow it count as usual. A correction applies to all of its live objects, but earlier releases aren't counted again.
 - A report on an unknown service or site gets `ERR missing`, and not an empty list.

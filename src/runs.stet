@@ -8,7 +8,8 @@ const max_earlier_names = 16
 // The collector's own number for a run. No two runs ever share one.
 pub type RunId = Int
 
-// How a process introduces itself. It picks a new `run` name each time it starts.
+// How a process introduces itself. Each time it starts, it has a new `run` name or a later
+// `started`.
 pub data Hello {
   service: Name,
   instance: Name,
@@ -49,9 +50,19 @@ pub fn Run.started_after(self, hello: Hello) -> Bool {
   @started is some(own) and hello.started is some(other) and own > other
 }
 
-// Whether `hello` is from an older process, which mustn't end the run that has replaced it.
+fn Run.started_before(self, hello: Hello) -> Bool {
+  @started is some(own) and hello.started is some(other) and own < other
+}
+
+// Whether `hello` is from an older process, which mustn't end or join the run that has replaced it.
 pub fn Run.supersedes(self, hello: Hello) -> Bool {
-  hello.run != @name and (@earlier_names.has(hello.run) or @started_after(hello))
+  (was_replaced, is_older) = (@earlier_names.has(hello.run), @started_after(hello))
+  if hello.run == @name { was_replaced and is_older } else { was_replaced or is_older }
+}
+
+// Whether `hello` is from the process that comes next.
+pub fn Run.is_ended_by(self, hello: Hello) -> Bool {
+  not @supersedes(hello) and (hello.run != @name or @started_before(hello))
 }
 
 pub fn Run.next_sequence(self) -> Int { @last_sequence + 1 }

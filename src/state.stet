@@ -109,30 +109,25 @@ pub proof fn new_state_is_valid() { claim State.new().is_valid() }
 
 // ## Runs
 
-// Resumes the instance's run if `hello` names it. Any other name ends that run, and begins a new
-// one, unless it's from an older process.
+// Resumes the instance's run if `hello` names it. Any other name or a later start time ends that
+// run, and begins a new one, unless it's from an older process.
 pub fn State.greet(edit self, hello: Hello, now: Moment, min_period: Period) -> Run {
   spec is_older = is_earlier(hello.started, (old @runs).row(hello.key())?.started)
+  spec is_newer = is_earlier((old @runs).row(hello.key())?.started, hello.started)
+  spec is_other = (old @runs).row(hello.key())?.name != hello.run or is_newer
 
   // **Older processes.** One that started before the current run changes nothing at all.
   claim if is_older { identical(self, old self) }
 
-  // **Newer processes.** One that started after it never goes on from it, whatever its name.
-  claim if succeeds
-      and (old self).is_valid()
-      and is_earlier((old @runs).row(hello.key())?.started, hello.started) {
-    @heaps.has_nothing_of(result.id) and result.last_sequence == 0
-  }
-
-  // **Restarts.** An instance that gives another run name has no objects, and nobody else is
-  // touched.
+  // **Restarts.** An instance that gives another run name or a later start time has no objects,
+  // and nobody else is touched.
   claim if succeeds {
     @runs.row(hello.key()) == result
       and result.name == hello.run
       and (is_older or result.startup == hello.startup)
   }
 
-  claim if succeeds and (old self).is_valid() and (old @runs).row(hello.key())?.name != hello.run {
+  claim if succeeds and (old self).is_valid() and is_other {
     @heaps.has_nothing_of(result.id)
       and result.last_sequence == 0
       and result.uptime == 0
@@ -140,7 +135,7 @@ pub fn State.greet(edit self, hello: Hello, now: Moment, min_period: Period) -> 
   }
 
   // The run that it replaces can't come back, and leaves its suspects in a postmortem.
-  claim if succeeds and (old @runs).row(hello.key()) is some(was) and was.name != hello.run {
+  claim if succeeds and (old @runs).row(hello.key()) is some(was) and is_other {
     result.earlier_names.has(was.name)
       and @adds_postmortem(
         old self,
@@ -151,22 +146,21 @@ pub fn State.greet(edit self, hello: Hello, now: Moment, min_period: Period) -> 
       )
   }
 
-  // One that gives the same name always resumes its run, just where it was.
-  claim if (old @runs).row(hello.key()) is some(was) and was.name == hello.run {
-    succeeds
-      and result
-        == if is_older { was } else { Run { ..was, startup: hello.startup, heard_at: now } }
+  // Any other resumes its run, just where it was.
+  claim if succeeds and (old @runs).row(hello.key()) is some(was) and not is_other {
+    result == if is_older { was } else { Run { ..was, startup: hello.startup, heard_at: now } }
   }
 
   // Only a replaced or older run is refused, or an instance that's over the quota.
   claim fails == match (old @runs).row(hello.key()) {
-    some(was) => was.name != hello.run and (was.earlier_names.has(hello.run) or is_older)
+    some(was) if was.name == hello.run => was.earlier_names.has(hello.run) and is_older
+    some(was) => was.earlier_names.has(hello.run) or is_older
     none => (old @runs).count_in(:all) >= 10_000
   }
 
   claim @runs.differs_only_at(old @runs, hello.key()) and identical(@heaps, old @heaps)
   claim identical(@postmortems, old @postmortems)
-    or (succeeds and (old @runs).row(hello.key()) is some(was) and was.name != hello.run)
+    or (succeeds and (old @runs).row(hello.key()) is not none and is_other)
 
   known = @runs.get(hello.key()) else {
     if @runs.size() >= max_instances { fail Rejection.full }
@@ -174,7 +168,7 @@ pub fn State.greet(edit self, hello: Hello, now: Moment, min_period: Period) -> 
   }
 
   if known.supersedes(hello) { fail Rejection.ended }
-  if known.name == hello.run {
+  if not known.is_ended_by(hello) {
     if known.started_after(hello) { return known }
     resumed = Run { ..known, startup: hello.startup, heard_at: now }
     @runs.put(hello.key(), resumed)
