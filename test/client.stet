@@ -7,6 +7,7 @@ import server/listener
 
 pub const hour = 3_600_000
 pub const uptime = 100 * hour  // Where `send_run` leaves a run.
+pub const down = "ERR down try again later"
 
 pub fn with_server<E>(variables: List<exec.EnvVar>, script: fn(net.Port) fails E) {
   program = Env.get("PROGRAM") else panic("PROGRAM isn't set")
@@ -28,6 +29,19 @@ pub fn exchange(port: net.Port, request: Str, count: Size) -> List<Text> {
   for _ in 0..count { lines.push(connection.read_line(4_096).utf8_lossy()) }
 
   lines
+}
+
+// Reads all of a report, and returns its first line.
+pub fn read_report(port: net.Port, query: Str) -> Text {
+  socket = net.connect("127.0.0.1", port)
+  var connection = listener.wrap_outgoing(socket.id(), 60s)
+  connection.send("{query}\n")
+  status = connection.read_line(4_096).utf8_lossy()
+  if status.strip_prefix("OK ")?.to_int() is some(count) {
+    for _ in 0..count { _ = connection.read_line(4_096) }
+  }
+
+  status
 }
 
 pub fn expect_start(line: Str, start: Str) {
