@@ -1,6 +1,9 @@
 // Sums up each site across a service's instances, and ranks the sites.
 part of reports
 
+// SUSPECTS sums up all of a service's sites only if that takes no more memory than this.
+const max_bytes_to_sum_up = 4 << 20
+
 // One site, across the instances of a service.
 data Summary {
   site: Site,
@@ -71,17 +74,27 @@ spec fn findings_on(
   }
 }
 
+// The sites to sum up.
+type Scope = all | only(Set<Site>)
+
+fn Scope.has(self, site: Site) -> Bool { self is not :only(sites) or sites.has(site) }
+
 fn summarize(
   state: State,
   instances: [(InstanceKey, Run)],
+  scope: Scope,
   min_period: Period,
 ) -> Map<Site, Summary> {
   claim every site: Site {
-    is_summed_up(result, site, findings_on(state, instances, site, min_period))
+    if scope.has(site) {
+      is_summed_up(result, site, findings_on(state, instances, site, min_period))
+    } else {
+      not result.has(site)
+    }
   }
 
   var summaries = Map<Site, Summary>()
-  for (_, run) in instances { add_run(edit summaries, state, run, min_period) }
+  for (_, run) in instances { add_run(edit summaries, state, run, scope, min_period) }
 
   summaries
 }
@@ -91,10 +104,20 @@ spec fn is_summed_up(summaries: Map<Site, Summary>, site: Site, found: [Finding]
   summary.site == site and summary.sums_up(found) and not found.is_empty()
 }
 
-fn add_run(edit summaries: Map<Site, Summary>, state: State, run: Run, min_period: Period) {
+fn add_run(
+  edit summaries: Map<Site, Summary>,
+  state: State,
+  run: Run,
+  scope: Scope,
+  min_period: Period,
+) {
+  claim every site: Site {
+    scope.has(site) or summaries.get(site) == (old summaries).get(site)
+  }
+
   claim every site: Site {
     every found: List<Finding> {
-      if is_summed_up(old summaries, site, found) {
+      if scope.has(site) and is_summed_up(old summaries, site, found) {
         match finding_in(state, run, site, min_period) {
           some(finding) => is_summed_up(summaries, site, found + [finding])
           none => is_summed_up(summaries, site, found)
@@ -106,7 +129,7 @@ fn add_run(edit summaries: Map<Site, Summary>, state: State, run: Run, min_perio
   histories = state.heaps.histories(run)
   for site, history in histories {
     invariant every name: Site {
-      if histories.get(name) is some(known) and not _rest.has(name) {
+      if histories.get(name) is some(known) and not _rest.has(name) and scope.has(name) {
         findings.examine(known, min_period) returns _ and every found: List<Finding> {
           if is_summed_up(old summaries, name, found) {
             is_summed_up(summaries, name, found + [findings.examine(known, min_period)])
@@ -117,6 +140,7 @@ fn add_run(edit summaries: Map<Site, Summary>, state: State, run: Run, min_perio
       }
     }
 
+    if not scope.has(site) { continue }
     summaries.get_or_insert(site, Summary { site }).add(findings.examine(history, min_period))
   }
 }
@@ -136,8 +160,70 @@ fn ranked_sites(state: State, service: Name, min_period: Period) -> List<Summary
       }
   }
 
-  summaries = summarize(state, runs_of(state, service), min_period)
+  summaries = summarize(state, runs_of(state, service), :all, min_period)
   ranked(summaries)
+}
+
+fn ranked_suspects(state: State, service: Name, min_period: Period) -> List<Summary> {
+  // Just the sites that are suspects in some instance are listed, with what all of them found.
+  claim succeeds == (runs_of(state, service) succeeds)
+  claim if succeeds {
+    asked = runs_of(state, service)
+    is_ranked(result)
+      and (every summary in result {
+        summary.sums_up(findings_on(state, asked, summary.site, min_period))
+      })
+      and every site: Site {
+        result.any(each => each.site == site)
+          == has_suspect(findings_on(state, asked, site, min_period))
+      }
+  }
+
+  // Finding the suspects first means judging each run twice, but takes no room for other sites.
+  instances = runs_of(state, service)
+  scope: Scope = if has_few_sites(state, instances) {
+    :all
+  } else {
+    :only(suspect_sites(state, instances, min_period))
+  }
+
+  var summaries = summarize(state, instances, scope, min_period)
+  summaries.retain((_, summary) => summary.verdict.is_suspect)
+  ranked(summaries)
+}
+
+spec fn has_suspect(found: [Finding]) -> Bool {
+  found.any(each => each.verdict is :leak | :uncertain)
+}
+
+fn has_few_sites(state: State, instances: [(InstanceKey, Run)]) -> Bool {
+  var sites = Set<Site>(), bytes = 0
+  for (_, run) in instances {
+    for row in state.heaps.sites.all().under(run.id) {
+      (_, site) = row.key()
+
+      // A summary is kept under a copy of its site.
+      if sites.add(site) { bytes += 2 * site.size + 200 }
+      if bytes > max_bytes_to_sum_up { return false }
+    }
+  }
+
+  true
+}
+
+fn suspect_sites(state: State, instances: [(InstanceKey, Run)], min_period: Period) -> Set<Site> {
+  claim every site: Site {
+    if has_suspect(findings_on(state, instances, site, min_period)) { result.has(site) }
+  }
+
+  var sites = Set<Site>()
+  for (_, run) in instances {
+    for site, history in state.heaps.histories(run) {
+      if findings.examine(history, min_period).verdict.is_suspect { sites.add(site) }
+    }
+  }
+
+  sites
 }
 
 // **Ranking.** The most worrying verdict comes first, and then the fastest growth.

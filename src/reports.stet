@@ -15,10 +15,7 @@ pub fn answer(state: State, query: Query, min_period: Period) -> List<Text> {
   // SUSPECTS lists every leak and uncertain site, and no other.
   claim if query is :suspects(name) { succeeds == (runs_of(state, name) succeeds) }
   claim if succeeds and query is :suspects(name) {
-    result
-      == ranked_sites(state, name, min_period)
-        .filter(each => each.verdict is :leak | :uncertain)
-        .map(summary => summary.line())
+    result == ranked_suspects(state, name, min_period).map(summary => summary.line())
   }
 
   // EVIDENCE and POSTMORTEM give the answers that are claimed below.
@@ -33,10 +30,7 @@ pub fn answer(state: State, query: Query, min_period: Period) -> List<Text> {
   match query {
     :instances => state.runs.all().to_list().map(((key, run)) => instance_line(key, run))
     :sites(service) => ranked_sites(state, service, min_period).map(summary => summary.line())
-    :suspects(service) => {
-      suspects = ranked_sites(state, service, min_period).filter(each => each.verdict.is_suspect)
-      suspects.map(summary => summary.line())
-    }
+    :suspects(service) => ranked_suspects(state, service, min_period).map(summary => summary.line())
     :evidence(service, site) => evidence(state, service, site, min_period)
     :postmortem(service) => postmortem(state, service)
   }

@@ -23,6 +23,22 @@ test "a site's growth is that of its fastest instance, and ties go by name" {
   ]
 }
 
+test "however many other sites there are, a suspect's line counts every instance that has it" {
+  others = each(1, 2_000)
+  var state = State()
+  send(edit state, web_1, ["ALLOC 1 1 a 7 1 drip", "TICK 3 1"])
+  send(edit state, web_2, hourly_leaks([("drip", 1), ("gush", 100)]))
+  send(edit state, Hello { ..web_1, instance: "web-3" }, List.filled_by(others, i => {
+    "ALLOC {i + 1} 1 {i} 5 1 {if i == 0 { "gush" } else { "{i}".pad_end(1_024, 'x') }}"
+  }))
+
+  expect has_few_sites(state, runs_of(state, "shop")) == (others == 1)
+  expect ask(state, "SUSPECTS shop") == [
+    "verdict=leak growth_per_day=2400 instances=1/2 live=1005 uncertain=0 site=gush",
+    "verdict=leak growth_per_day=24 instances=1/2 live=17 uncertain=7 site=drip",
+  ]
+}
+
 test "the evidence covers each instance that has the site, whether or not it leaks there" {
   var state = State()
   send(edit state, web_1, hourly_leaks([("add to cart", 5)]))
