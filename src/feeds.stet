@@ -8,28 +8,33 @@ import ./attempts { Attempts }
 import ./events { Event }
 import ./heaps { Census }
 import ./rejection { Rejection }
+import ./room
 import ./runs { Hello, InstanceKey, Run }
 import ./state { database }
 import ./units { Period }
 
 const max_batch_size = 2_000
 
-// Enough to judge a run that's at its quotas, for a report or a postmortem.
-const memory_to_judge = 128 << 20
-
 pub type Feed { key: InstanceKey, pub readonly saved: Run, pending: List<Event> = [] }
 
 pub fn Feed.open(hello: Hello, min_period: Period) -> Feed {
-  saved = database.change(rules.no_caller(), (state, tx) => {
-    // A restart frees memory, so it has to get through when that's short.
-    if state.runs.has(hello.key()) { tx.allow_when_full() }
-    state.greet(hello, tx.now, min_period)
-  }) catch error.Error(failure) {
+  is_restart = database.state().runs.get(hello.key()) is some(run) and run.is_ended_by(hello)
+  saved = {
+    if is_restart { room.run(() => greet(hello, min_period)) } else { greet(hello, min_period) }
+  } catch e {
     note_attempt(hello)
-    fail failure
+    fail e
   }
 
   Feed { key: hello.key(), saved }
+}
+
+fn greet(hello: Hello, min_period: Period) -> Run {
+  database.change(rules.no_caller(), (state, tx) => {
+    // A restart frees memory, so it has to get through when that's short.
+    if state.runs.has(hello.key()) { tx.allow_when_full() }
+    state.greet(hello, tx.now, min_period)
+  })
 }
 
 pub fn Feed.add(edit self, take event: Event) {
@@ -81,5 +86,5 @@ fn note_attempt(hello: Hello) {
 // The store would take objects until there was no room to judge them, and then no run could be
 // reported on or restarted. So they stop sooner, though a small server may still fill half.
 fn is_memory_short() -> Bool {
-  serving.lasts_past(50, 0) and not config.has_memory_for_growth(memory_to_judge)
+  serving.lasts_past(50, 0) and not config.has_memory_for_growth(room.memory_to_judge())
 }

@@ -9,6 +9,7 @@ import ./feeds { Feed }
 import ./protocol
 import ./rejection { Rejection }
 import ./reports
+import ./room
 import ./state { database }
 import ./units { Period }
 
@@ -88,18 +89,26 @@ fn serve_requests(edit connection: listener.Connection, min_period: Period) {
 
 fn send_report(edit connection: listener.Connection, query: protocol.Query, min_period: Period) {
   connection.flush()
+  lines = build_report(query, min_period)
+  room.hold_report(lines.sum(line => line.size), () => {
+    connection.send("OK {lines.size}\n")
+    for chunk in lines.chunks(100) { connection.send(chunk.join("\n") + "\n") }
+  })
+}
 
-  // A report reads all of a service's objects, so it lets other connections go on meanwhile. That
-  // costs a copy of its lines, so POSTMORTEM, which is long but quick, is built here.
-  snapshot = database.state()
-  lines = if query is :postmortem(_) {
-    reports.answer(snapshot, query, min_period)
-  } else {
-    cores.compute(() => reports.answer(snapshot, query, min_period)) else fail Rejection.down
+fn build_report(query: protocol.Query, min_period: Period) -> List<Text> {
+  // Lines are copied on their way out of another task. POSTMORTEM is long but quick, so it's only
+  // tried there, to see that it fits.
+  if query is :postmortem(_) {
+    _ = room.run(() => reports.answer(database.state(), query, min_period).size)
+    return reports.answer(database.state(), query, min_period)
   }
 
-  connection.send("OK {lines.size}\n")
-  for chunk in lines.chunks(100) { connection.send(chunk.join("\n") + "\n") }
+  // The others read all of a service's objects, so they let other connections go on meanwhile.
+  room.run(() => {
+    snapshot = database.state()
+    cores.compute(() => reports.answer(snapshot, query, min_period)) else fail Rejection.down
+  })
 }
 
 fn save_pending(edit feed: Feed?) {
