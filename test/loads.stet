@@ -71,3 +71,21 @@ pub fn aged_run(port: net.Port, run: Str, objects: Size) -> Bool {
 pub fn release_all(port: net.Port, run: Str, objects: Size) -> Bool {
   send(port, run, objects, i => ("FREE", "{100 * hour} {address(i)}"))
 }
+
+// Takes memory in each way that a client can, for as long as the server allows.
+pub fn use_all_room(port: net.Port, objects: Size) {
+  whole = fill(k => {
+    if k % 2 == 0 { dense_run(port, "s w{k}", objects) } else { aged_run(port, "s w{k}", objects) }
+  })
+
+  use_up(whole, k => {
+    if k % 2 == 0 { scatter(port, "s w{k}", objects) } else { release_all(port, "s w{k}", objects) }
+  })
+
+  for k in 0..9_000 {
+    name = "{k}".pad_end(255, 'n')
+    reply = exchange(port, "HELLO {name} {name} {name} 0", 1)[0]
+    if reply == down { return }
+    expect_start(reply, "OK next=1")
+  }
+}
