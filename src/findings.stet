@@ -183,13 +183,16 @@ fn judge(history: History, min_period: Period) -> (Verdict, Trend?) {
   }
 
   if history.survivors.is_empty() { return (:clear, none) }
-  possible = history.survivors.filter(each => each.born > history.startup)
-  if possible.is_empty() { return (:startup, none) }
-  certain = possible.filter(each => not each.is_uncertain)
-  prove if possible.all(each => not each.is_uncertain) { certain == possible }
+  var evidence = history.survivors.filter(each => each.born > history.startup)
+  if evidence.is_empty() { return (:startup, none) }
+  spec possible = evidence
+  possible_trend = trends.find(evidence, history.uptime, min_period)
 
-  possible_trend = trends.find(possible, history.uptime, min_period)
-  certain_trend = trends.find(certain, history.uptime, min_period)
+  evidence.retain(each => not each.is_uncertain)  // A second list could take 12 MB.
+  spec certain = evidence
+  prove if possible.all(each => not each.is_uncertain) { certain == possible }
+  certain_trend = trends.find(evidence, history.uptime, min_period)
+
   proof trends.recurring_is_no_burst(possible_trend, possible, min_period)
   proof trends.recurring_is_no_burst(certain_trend, certain, min_period)
   proof criteria.expiring_is_no_leak(history, possible_trend, possible)

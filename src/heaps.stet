@@ -1,11 +1,11 @@
 // The sampled objects that are alive in each run.
 import server/store
 import ./events { Action, Event }
-import ./findings { History, Released }
+import ./findings { Finding, History, Released }
 import ./rejection { Rejection }
 import ./runs { Run, RunId }
 import ./trends { Survivor }
-import ./units { Bytes, Millis, Sequence, Site }
+import ./units { Bytes, Millis, Period, Sequence, Site }
 import ./walks
 
 part histories

@@ -1,9 +1,9 @@
 // Running out of memory ends a run, just when its evidence is wanted. So its suspects are kept.
 // A leak can be off the list just then, so the largest of its other sites are kept too.
 import server/store
-import ./findings { Finding, History }
+import ./findings { Finding }
 import ./runs { Run }
-import ./units { Name, Period, Site }
+import ./units { Name, Site }
 import ./criteria
 
 const max_other_sites = 5
@@ -14,37 +14,31 @@ pub data Postmortem { instance: Name, run: Run, sites: List<JudgedSite> }
 pub Postmortem is store.Row { sites as "suspects" }
 
 // Returns the suspects among a run's sites, worst first, and then a few others, largest first.
-pub fn sites_to_keep(histories: Map<Site, History>, min_period: Period) -> List<JudgedSite> {
+pub fn sites_to_keep(found: Map<Site, Finding>) -> List<JudgedSite> {
   // Each has the finding that its site had, and is worth keeping. At most five aren't suspects.
   claim every each in result {
     (each.finding.verdict.is_suspect or criteria.may_hide_leak(each.finding))
-      and histories.get(each.site) is some(history)
-      and each.finding == findings.examine(history, min_period)
+      and found.get(each.site) == each.finding
   }
 
   claim result.count(each => not each.finding.verdict.is_suspect) <= 5
 
   // No suspect is left out.
-  claim every site, history in histories {
-    if findings.examine(history, min_period).verdict.is_suspect {
-      result.any(each => each.site == site)
-    }
+  claim every site, finding in found {
+    if finding.verdict.is_suspect { result.any(each => each.site == site) }
   }
 
   // Nor is any other site that may have used up the memory, except for five that hold as much.
-  claim every site, history in histories {
-    found = findings.examine(history, min_period)
-    if criteria.may_hide_leak(found) and not result.any(each => each.site == site) {
+  claim every site, finding in found {
+    if criteria.may_hide_leak(finding) and not result.any(each => each.site == site) {
       result.count(each => not each.finding.verdict.is_suspect) == 5 and every each in result {
-        each.finding.verdict.is_suspect or criteria.held(each.finding) >= criteria.held(found)
+        each.finding.verdict.is_suspect or criteria.held(each.finding) >= criteria.held(finding)
       }
     }
   }
 
   var sites = List<JudgedSite>()
-  for site, history in histories {
-    sites.push(JudgedSite { site, finding: findings.examine(history, min_period) })
-  }
+  for site, finding in found { sites.push(JudgedSite { site, finding }) }
 
   others = largest_others(sites)
   sites.retain(each => each.finding.verdict.is_suspect)

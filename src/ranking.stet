@@ -18,6 +18,9 @@ data Summary {
 // Whether it has the worst of these verdicts, the fastest growth with that verdict, and the totals.
 spec fn Summary.sums_up(self, found: [Finding]) -> Bool {
   opaque
+
+  claim if result { @verdict.is_suspect == has_suspect(found) }
+
   found.all(each => Int(@verdict) <= Int(each.verdict))
     and found.all(each => each.verdict != @verdict or each.growth_per_day() <= @growth_per_day)
     and (@verdict is :clear or @agreeing > 0)
@@ -67,7 +70,7 @@ spec fn findings_on(
 
   (_, run) = instances.last() else return []
   earlier = findings_on(state, instances[..instances.size - 1], site, min_period)
-  if finding_in(state, run, site, min_period) is some(finding) {
+  if state.heaps.finding(run, site, min_period) is some(finding) {
     earlier + [finding]
   } else {
     earlier
@@ -118,7 +121,7 @@ fn add_run(
   claim every site: Site {
     every found: List<Finding> {
       if scope.has(site) and is_summed_up(old summaries, site, found) {
-        match finding_in(state, run, site, min_period) {
+        match state.heaps.finding(run, site, min_period) {
           some(finding) => is_summed_up(summaries, site, found + [finding])
           none => is_summed_up(summaries, site, found)
         }
@@ -126,13 +129,13 @@ fn add_run(
     }
   }
 
-  histories = state.heaps.histories(run)
-  for site, history in histories {
+  judged = state.heaps.findings(run, min_period)
+  for site, finding in judged {
     invariant every name: Site {
-      if histories.get(name) is some(known) and not _rest.has(name) and scope.has(name) {
-        findings.examine(known, min_period) returns _ and every found: List<Finding> {
+      if judged.get(name) is some(known) and not _rest.has(name) and scope.has(name) {
+        every found: List<Finding> {
           if is_summed_up(old summaries, name, found) {
-            is_summed_up(summaries, name, found + [findings.examine(known, min_period)])
+            is_summed_up(summaries, name, found + [known])
           }
         }
       } else {
@@ -141,7 +144,7 @@ fn add_run(
     }
 
     if not scope.has(site) { continue }
-    summaries.get_or_insert(site, Summary { site }).add(findings.examine(history, min_period))
+    summaries.get_or_insert(site, Summary { site }).add(finding)
   }
 }
 
@@ -218,8 +221,8 @@ fn suspect_sites(state: State, instances: [(InstanceKey, Run)], min_period: Peri
 
   var sites = Set<Site>()
   for (_, run) in instances {
-    for site, history in state.heaps.histories(run) {
-      if findings.examine(history, min_period).verdict.is_suspect { sites.add(site) }
+    for site, finding in state.heaps.findings(run, min_period) {
+      if finding.verdict.is_suspect { sites.add(site) }
     }
   }
 

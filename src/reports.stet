@@ -52,17 +52,6 @@ fn runs_of(state: State, service: Name) -> List<(InstanceKey, Run)> {
   found
 }
 
-// Returns none if the run has never reported the site.
-fn finding_in(state: State, run: Run, site: Site, min_period: Period) -> Finding? {
-  claim match state.heaps.histories(run).get(site) {
-    some(history) => result == findings.examine(history, min_period)
-    none => result is none
-  }
-
-  histories = state.heaps.histories(run)
-  findings.examine(try histories.get(site), min_period)
-}
-
 fn instance_line(key: InstanceKey, run: Run) -> Text {
   "service={key.0} instance={key.1} {run_fields(run)}"
 }
@@ -78,7 +67,7 @@ fn evidence(state: State, service: Name, site: Site, min_period: Period) -> List
   claim if succeeds {
     asked = runs_of(state, service)
     result.size == findings_on(state, asked, site, min_period).size and every (key, run) in asked {
-      if finding_in(state, run, site, min_period) is some(found) {
+      if state.heaps.finding(run, site, min_period) is some(found) {
         result.has(evidence_line(key.1, run, found))
       }
     }
@@ -94,12 +83,12 @@ fn evidence(state: State, service: Name, site: Site, min_period: Period) -> List
   for done, ((_, instance), run) in instances {
     invariant lines.size == findings_on(state, instances[..done], site, min_period).size
     invariant every (key, earlier) in instances[..done] {
-      if finding_in(state, earlier, site, min_period) is some(found) {
+      if state.heaps.finding(earlier, site, min_period) is some(found) {
         lines.has(evidence_line(key.1, earlier, found))
       }
     }
 
-    finding = finding_in(state, run, site, min_period) else continue
+    finding = state.heaps.finding(run, site, min_period) else continue
     lines.push(evidence_line(instance, run, finding))
   }
 
