@@ -9,7 +9,7 @@ None.
 3. A restart ends all of that instance's objects and nobody else's, even under the same run name if its start time is later.
 4. An object whose release could have fallen in a gap is marked uncertain, and nothing is called a leak on the strength of such objects. One that an `ALIVE` lists can't have been released in an earlier gap.
 5. Code that leaves objects behind in period after period is a suspect. A single burst isn't, and nor is a cache that has settled or that's cycling, as README.md defines them.
-6. An event that was confirmed is never lost, and one that's sent again never counts twice.
+6. An event that was confirmed is never lost, one that's refused changes nothing, and one that's sent again never counts twice.
 7. A site that has stopped slowing, as README.md defines it, is never called warming. One whose newer periods leave little enough for `warming`, and that hasn't stopped slowing, is no suspect, if that holds both with and without its uncertain objects.
 8. A site that's cycling, both with and without its uncertain objects, is no suspect, however much its first period holds.
 9. The limit on what the first period counts for never makes a site a suspect, and never changes the verdict or growth of one that has released nothing.
@@ -18,6 +18,7 @@ None.
 12. After a recount with no gap in it, the run has exactly the objects that were listed or allocated during it and not released or replaced since, with their true ages, and none is uncertain.
 13. A recount that's unfinished, or has a gap in it, never ends an object at an address that none of its events named.
 14. A move keeps its object's age, size and site, and changes no object at any other address than its two.
+15. At `512M` or more, nothing that the collector has accepted takes the room needed to restart a run, or for a report of a few lines.
 
 ## Other rules
 - Each instance says how long its startup lasts.
@@ -31,7 +32,7 @@ None.
 - An object stays uncertain until it's released, an `ALLOC`, `ALIVE` or `MOVE` ends it by reusing its address, a recount ends it or its run ends. Moving it doesn't make it certain, since `from` may have been reused in the gap.
 - Moving an object never counts toward `cycling`. Whatever was at `to` ends as when an `ALLOC` reuses its address, even if `from` is empty. A move to the same address changes no object.
 - A `MOVE` doesn't list its object in a recount, as rule 12 requires. One that was listed stays listed at its new address, and one that a recount has ended can't be moved back to life.
-- Like a `FREE`, a `MOVE` is accepted at a run's quota, and while `ALLOC` is refused for lack of memory.
+- Like a `FREE`, a `MOVE` is accepted at a run's quota, and while `ALLOC` is refused for lack of memory. At the last resort every new `MOVE` and `FREE` is refused, even one that would take no room.
 - An object that an `ALIVE` replaces or a `RECOUNTED` ends never counts toward `cycling`.
 - `RECOUNT` and `RECOUNTED` are never refused for lack of room, and what a recount ends leaves every report and the quota at once.
 - A silent instance is reported as of its latest event.

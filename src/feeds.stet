@@ -1,14 +1,12 @@
 // One connection's events, on their way to the store. They're saved in batches, since each change
 // waits for the disk.
 import error
-import serving
-import server/config
 import server/rules
 import ./attempts { Attempts }
-import ./events { Event }
+import ./events { Action, Event }
 import ./heaps { Census }
 import ./rejection { Rejection }
-import ./room
+import ./room { Growth }
 import ./runs { Hello, InstanceKey, Run }
 import ./state { database }
 import ./units { Period }
@@ -18,9 +16,11 @@ const max_batch_size = 2_000
 pub type Feed { key: InstanceKey, pub readonly saved: Run, pending: List<Event> = [] }
 
 pub fn Feed.open(hello: Hello, min_period: Period) -> Feed {
-  is_restart = database.state().runs.get(hello.key()) is some(run) and run.is_ended_by(hello)
-  saved = {
-    if is_restart { room.run(() => greet(hello, min_period)) } else { greet(hello, min_period) }
+  known = database.state().runs.get(hello.key())
+  saved = match known {
+    some(run) if run.is_ended_by(hello) => room.run(() => greet(hello, min_period))
+    none if not room.has_room_for(:other) => refuse_for_memory()
+    else => greet(hello, min_period)
   } catch e {
     note_attempt(hello)
     fail e
@@ -39,10 +39,9 @@ fn greet(hello: Hello, min_period: Period) -> Run {
 
 pub fn Feed.add(edit self, take event: Event) {
   is_new = event.sequence >= @saved.next_sequence()
-  if is_new and event.action is :allocate(_, _, _) | :alive(_, _, _, _) and is_memory_short() {
+  if is_new and growth_by(event.action) is some(growth) and not room.has_room_for(growth) {
     @save()
-    Log.line("memory is short, so an allocation was refused")
-    fail Rejection.down
+    refuse_for_memory()
   }
 
   // RECOUNT and RECOUNTED get through when the store is full, so no other event shares their
@@ -83,8 +82,16 @@ fn note_attempt(hello: Hello) {
   }
 }
 
-// The store would take objects until there was no room to judge them, and then no run could be
-// reported on or restarted. So they stop sooner, though a small server may still fill half.
-fn is_memory_short() -> Bool {
-  serving.lasts_past(50, 0) and not config.has_memory_for_growth(room.memory_to_judge())
+// A move can scatter the table of objects, and a release can add a row to that of releases.
+fn growth_by(action: Action) -> Growth? {
+  match action {
+    :allocate(_, _, _) | :alive(_, _, _, _) => :new_objects
+    :release(_) | :move(_, _) => :other
+    :tick | :begin_recount | :end_recount => none
+  }
+}
+
+fn refuse_for_memory() -> never {
+  Log.line("memory is short, so a line was refused")
+  fail Rejection.down
 }

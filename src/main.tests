@@ -1,12 +1,24 @@
 // These tests run the real main on a simulated network, disk and clock.
+import net
 import runtime
 import tasks
 import server/scenarios {
   checkpoint, close, move_clock, power_loss, send_sigterm, set_disk_fault, start, wait, write_bytes,
 }
 import ./helpers { fields, hour, hourly_leaks }
+import ./room { Gauge }
 
-with scenarios
+// A scene has no memory limit. `runtime.simulate_memory_shortage` gets new objects refused, and
+// this gets the rest refused too.
+shared type FakeGauge { is_full: Bool = false }
+
+FakeGauge is Gauge {
+  fn read(self, _used: net.Metric) -> Int {
+    if @is_full { Size.max_items() } else { 0 }
+  }
+}
+
+with scenarios, Gauge = FakeGauge {}
 
 fn with_server(scenario: fn()) {
   scenarios.run(main, settings: ["--listen", "127.0.0.1:8090"], scenario)
@@ -647,6 +659,36 @@ test "so is a single move, wherever it lands" {
     runtime.simulate_memory_shortage(true)
     confirm(1 << 40, [event])
     expect report_on_x(["samples"]) == "samples={samples}"
+  })
+}
+
+test "as a last resort a move or a release is refused, which changes nothing, and can be resent" {
+  (event, samples) = each(("MOVE 1 2", 9), ("FREE 1", 9), ("ALLOC b 64 1000 x", 11))
+  with_server(() => {
+    send_the_ten()
+    confirm(11, ["MOVE a c"])
+    Gauge.is_full = true
+    expect send("web", numbered(11, ["MOVE a c", "TICK", "TICK", event]))
+      == "OK next=13\nOK next=14\nERR down try again later"
+    expect_x_as_it_was()
+    expect send("again", hello) == "OK next=14"
+
+    Gauge.is_full = false
+    expect send("again", numbered(14, [event, "TICK"])) == "OK next=16"
+    expect report_on_x(["samples", "gaps"]) == "samples={samples} gaps=0"
+  })
+}
+
+test "so is a new instance, but never a recount or a restart" {
+  with_server(() => {
+    send_the_ten()
+    Gauge.is_full = true
+    expect send("new", "HELLO shop web-2 r1 0") == "ERR down try again later"
+    expect send("web", "RECOUNT 11 {ten_hours}\nRECOUNTED 13 {ten_hours}")
+      == "OK next=14 objects=10 uncertain=10"
+    expect send("web", "HELLO shop web-1 r2 0") == "OK next=1"
+    expect fields(send("dev", "POSTMORTEM shop"), ["samples"]) == "samples=10"
+    expect fields(send("dev", "INSTANCES"), ["instance"]) == "instance=web-1"
   })
 }
 

@@ -1,8 +1,9 @@
-// Shares out the memory that the data leaves free, among reports and restarts.
+// Keeps memory free for reports and restarts, and shares it out among them.
 import net
 import runtime
 import serving
 import tasks
+import server/config
 import server/slots
 import ./rejection { Rejection }
 
@@ -12,15 +13,55 @@ const max_short_report = 256 << 10
 const max_shares = 1 << 24
 const max_wait = 10s
 
+// What's kept free below the point where the runtime stops large tasks. Each is in addition to
+// those above it. A limit of under 512 MB keeps less, in proportion.
+table Reserve | megabytes: Int {
+  judging     | 80  // To judge the costliest run that the quotas allow.
+  ending      | 16  // For its postmortem, until its own rows are gone.
+  following   | 32  // To move or release all of a run's objects, after new ones are refused.
+}
+
+fn Reserve.bytes(self) -> Int { @megabytes * min(memory_limit(), 512 << 20) / 512 }
+
+// Reads how much memory is in use. It's a port so that a test can choose the answer.
+pub port Gauge {
+  read(used: net.Metric) -> Int
+}
+
+pub type RuntimeGauge {}
+
+pub RuntimeGauge is Gauge {
+  fn read(self, used: net.Metric) -> Int { runtime.read(used) else 0 }
+}
+
+default Gauge = RuntimeGauge {}
+
 fn memory_limit() -> Int { runtime.read(:memory_limit) else Size.max_items() }
 
-// Enough to judge a run that's at its quotas, for a report or a postmortem.
-pub fn memory_to_judge() -> Int { min(128 << 20, memory_limit() / 4) }
-
-// How much more may be used, and still leave that much below where the runtime stops large tasks.
+// How much more could be used, and still leave room to judge a run.
 fn spare_bytes(used: net.Metric) -> Int {
-  serving.Split.large.of(memory_limit()) - memory_to_judge() - (runtime.read(used) else 0)
+  serving.Split.large.of(memory_limit()) - Reserve.judging.bytes() - Gauge.read(used)
 }
+
+// ## Taking in data
+
+// What the data may grow by. New objects are refused first.
+pub type Growth = new_objects | other
+
+pub fn has_room_for(growth: Growth) -> Bool {
+  spare = spare_bytes(:memory_long_lived) - Reserve.ending.bytes()
+  match growth {
+    :other => spare >= 0
+    :new_objects => spare >= Reserve.following.bytes() and not is_nearly_full()
+  }
+}
+
+// A large collector keeps more in hand, since so much can be on its way to it at once.
+fn is_nearly_full() -> Bool {
+  serving.lasts_past(50, 0) and not config.has_memory_for_growth(128 << 20)
+}
+
+// ## Reports and restarts
 
 // Runs a report or a restart. The runtime stops work that runs out of memory, and that would reset
 // the connection. Others may have crowded it out, so it gets a second try, alone.
