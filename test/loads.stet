@@ -89,3 +89,12 @@ pub fn use_all_room(port: net.Port, objects: Size) {
     expect_start(reply, "OK next=1")
   }
 }
+
+// Each site leaves an object an hour, from hour 1 on, and is a leak if the run lasts ten.
+pub fn leaky_run(port: net.Port, run: Str, sites: Size, hours: Size, site: fn(Int) -> Text) -> Bool {
+  send(port, run, hours * sites + 1, i => if i <= hours * sites {
+    ("ALLOC", "{i.ceil_div(sites) * hour} {address(i)} 64 1000 {site(i % sites)}")
+  } else {
+    ("TICK", "{10 * hour}")
+  })
+}
