@@ -18,8 +18,8 @@ pub type Feed { key: InstanceKey, pub readonly saved: Run, pending: List<Event> 
 pub fn Feed.open(hello: Hello, min_period: Period) -> Feed {
   known = database.state().runs.get(hello.key())
   saved = match known {
-    some(run) if run.is_ended_by(hello) => room.run(() => greet(hello, min_period))
-    none if not room.has_room_for(:other) => refuse_for_memory()
+    some(run) if run.is_ended_by(hello) => room.end_run(run, () => greet(hello, min_period))
+    none if not room.make_room_for(:other) => refuse_for_memory()
     else => greet(hello, min_period)
   } catch e {
     note_attempt(hello)
@@ -39,7 +39,7 @@ fn greet(hello: Hello, min_period: Period) -> Run {
 
 pub fn Feed.add(edit self, take event: Event) {
   is_new = event.sequence >= @saved.next_sequence()
-  if is_new and growth_by(event.action) is some(growth) and not room.has_room_for(growth) {
+  if is_new and growth_by(event.action) is some(growth) and not room.make_room_for(growth) {
     @save()
     refuse_for_memory()
   }

@@ -692,6 +692,17 @@ test "so is a new instance, but never a recount or a restart" {
   })
 }
 
+test "what an ended run held is cleared away before anything is refused for its room" {
+  with_server(() => {
+    send_the_ten()
+    expect send("web", "HELLO shop web-1 r2 0") == "OK next=1"
+    expect scenarios.stored_rows("heaps.objects").size == 10
+    Gauge.is_full = true
+    expect send("web", "FREE 1 0 1") == "ERR down try again later"
+    expect scenarios.stored_rows("heaps.objects").size == 0
+  })
+}
+
 // Making any of these twice would end an object, since each lands where the one before began.
 fn slide_down() -> Text {
   numbered(11, List.filled_by(10, i => "MOVE {(i + 1).hex(1)} {i}") + ["TICK"])

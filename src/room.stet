@@ -1,17 +1,20 @@
 // Keeps memory free for reports and restarts, and shares it out among them.
+import error
 import net
 import runtime
 import serving
 import tasks
 import server/config
+import server/rules
 import server/slots
 import ./rejection { Rejection }
+import ./runs { Run }
+import ./state { database, State }
 
 // A report of up to this many bytes is sent whatever else is.
 const max_short_report = 256 << 10
 
-const max_shares = 1 << 24
-const max_wait = 10s
+const max_bytes_per_line = 1_300  // Of a postmortem.
 
 // What's kept free below the point where the runtime stops large tasks. Each is in addition to
 // those above it. A limit of under 512 MB keeps less, in proportion.
@@ -48,7 +51,14 @@ fn spare_bytes(used: net.Metric) -> Int {
 // What the data may grow by. New objects are refused first.
 pub type Growth = new_objects | other
 
-pub fn has_room_for(growth: Growth) -> Bool {
+// Returns whether there's room, once that of the runs that have ended has been taken back.
+pub fn make_room_for(growth: Growth) -> Bool {
+  if has_room_for(growth) { return true }
+  remove_ended_objects()
+  has_room_for(growth)
+}
+
+fn has_room_for(growth: Growth) -> Bool {
   spare = spare_bytes(:memory_long_lived) - Reserve.ending.bytes()
   match growth {
     :other => spare >= 0
@@ -63,12 +73,34 @@ fn is_nearly_full() -> Bool {
 
 // ## Reports and restarts
 
-// Runs a report or a restart. The runtime stops work that runs out of memory, and that would reset
-// the connection. Others may have crowded it out, so it gets a second try, alone.
-pub fn run<R: Copy + Owned, E: Copy>(work: concurrent fn() -> R fails E | Rejection) -> R {
-  if try_run(1, work) is some(done) { return done }
-  second = try_run(max_shares, () => {
-    wait_for_room(:memory)
+pub fn build_report<R: Copy + Owned, E: Copy>(
+  work: concurrent fn() -> R fails E | Rejection | error.Error,
+) -> R {
+  judge(1, work)
+}
+
+// A run's postmortem is saved before its rows are removed. So only as many runs end at once as
+// there's room for that, and the rows of earlier ones go first if there's none.
+pub fn end_run<R: Copy + Owned, E: Copy>(
+  run: Run,
+  work: concurrent fn() -> R fails E | Rejection | error.Error,
+) -> R {
+  sites = database.state().heaps.sites.count_under(run.id)
+  judge((sites + 4) * max_bytes_per_line, () => {
+    make_room_to_judge(:memory_long_lived, max_wait: 2s)
+    work()
+  })
+}
+
+// The runtime stops work that runs out of memory, and that would reset the connection. Others may
+// have crowded it out, so it gets a second try, alone. `share` is how much it may leave behind.
+fn judge<R: Copy + Owned, E: Copy>(
+  share: Size,
+  work: concurrent fn() -> R fails E | Rejection | error.Error,
+) -> R {
+  if try_run(share, work) is some(done) { return done }
+  second = try_run(Reserve.ending.bytes(), () => {
+    make_room_to_judge(:memory, max_wait: 10s)
     work()
   })
 
@@ -77,12 +109,12 @@ pub fn run<R: Copy + Owned, E: Copy>(work: concurrent fn() -> R fails E | Reject
 
 fn try_run<R: Copy + Owned, E: Copy>(
   share: Size,
-  work: concurrent fn() -> R fails E | Rejection,
+  work: concurrent fn() -> R fails E | Rejection | error.Error,
 ) -> R? {
   slots.run_when_free_by_size(
     "judging",
     share,
-    max_shares,
+    Reserve.ending.bytes(),
     forever,
     () => tasks.isolated(work),
   ) catch tasks.StopReport(report) {
@@ -91,11 +123,14 @@ fn try_run<R: Copy + Owned, E: Copy>(
   }
 }
 
-// Memory that's no longer needed can take a few seconds to come back.
-fn wait_for_room(used: net.Metric) {
-  tasks.limit_waits(max_wait, () => {
-    while spare_bytes(used) < 0 and tasks.sleep(50ms) is :woke {}
-  })
+// Removed rows stay in memory while a report or a rewrite of the store's log still reads them, so
+// this may have to wait. In the end the work is tried anyway, since few runs need all of the room.
+fn make_room_to_judge(used: net.Metric, max_wait: Duration) {
+  began = Clock.monotonic()
+  while spare_bytes(used) < 0 and Clock.monotonic() - began < max_wait {
+    remove_ended_objects()
+    if tasks.sleep(20ms) is not :woke { return }
+  }
 }
 
 // A report's lines are held until they've been read. Long ones share what judging doesn't need, so
@@ -104,4 +139,19 @@ pub fn hold_report<E>(bytes: Size, send: fn() fails E | Rejection) {
   if bytes <= max_short_report { return send() }
   spare = max(spare_bytes(:memory_long_lived), 1)
   slots.run_when_free_by_size("sending", bytes, spare, 2s, send) else fail Rejection.down
+}
+
+// ## Giving room back
+
+pub fn remove_ended_objects() {
+  while database.state().has_ended_objects() {
+    free_space((state, _) => state.remove_some_ended_objects())
+  }
+}
+
+pub fn free_space<T: Plain>(make_edit: pure fn(edit State, Moment) -> T) -> T {
+  database.change(rules.no_caller(), (state, tx) => {
+    tx.allow_when_full()
+    make_edit(edit state, tx.now)
+  })
 }

@@ -1,10 +1,10 @@
 // Background work that keeps the store from growing forever.
 import tasks
-import server/rules
 import ./archives
 import ./attempts { Attempts }
+import ./room { free_space }
 import ./runs { RunId }
-import ./state { database, State }
+import ./state { database }
 import ./units { Name, Period }
 
 const sweep_interval = 1m
@@ -21,7 +21,7 @@ pub fn sweep_until_canceled(forget_after: Duration, min_period: Period) {
     {
       // Removals come first, since ending a run needs room for its postmortem.
       trim_postmortems()
-      remove_ended_objects()
+      room.remove_ended_objects()
       remove_unlisted_objects()
       remove_old_postmortems()
       end_silent_runs(silences, forget_after, min_period)
@@ -45,14 +45,10 @@ fn end_silent_runs(silences: Map<RunId, Silence>, forget_after: Duration, min_pe
   for (key, run) in database.state().runs.all().to_list() {
     silence = silences.get(run.id) else continue
     if Clock.monotonic() - silence.since >= forget_after {
-      free_space((state, now) => state.end_if_silent(key, silence.heard_at, now, min_period))
+      room.end_run(run, () => {
+        free_space((state, now) => state.end_if_silent(key, silence.heard_at, now, min_period))
+      })
     }
-  }
-}
-
-fn remove_ended_objects() {
-  while database.state().has_ended_objects() {
-    free_space((state, _) => state.remove_some_ended_objects())
   }
 }
 
@@ -84,11 +80,4 @@ fn remove_old_postmortems() {
       free_space((state, _) => state.remove_postmortem(key))
     }
   }
-}
-
-fn free_space<T: Plain>(make_edit: pure fn(edit State, Moment) -> T) -> T {
-  database.change(rules.no_caller(), (state, tx) => {
-    tx.allow_when_full()
-    make_edit(edit state, tx.now)
-  })
 }

@@ -1,4 +1,5 @@
 import system { FakeDisk }
+import server/rules
 import server/saved_state
 import server/store
 import ./archives { PostmortemKey }

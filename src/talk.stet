@@ -100,12 +100,12 @@ fn build_report(query: protocol.Query, min_period: Period) -> List<Text> {
   // Lines are copied on their way out of another task. POSTMORTEM is long but quick, so it's only
   // tried there, to see that it fits.
   if query is :postmortem(_) {
-    _ = room.run(() => reports.answer(database.state(), query, min_period).size)
+    _ = room.build_report(() => reports.answer(database.state(), query, min_period).size)
     return reports.answer(database.state(), query, min_period)
   }
 
   // The others read all of a service's objects, so they let other connections go on meanwhile.
-  room.run(() => {
+  room.build_report(() => {
     snapshot = database.state()
     cores.compute(() => reports.answer(snapshot, query, min_period)) else fail Rejection.down
   })

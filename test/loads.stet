@@ -91,7 +91,13 @@ pub fn use_all_room(port: net.Port, objects: Size) {
 }
 
 // Each site leaves an object an hour, from hour 1 on, and is a leak if the run lasts ten.
-pub fn leaky_run(port: net.Port, run: Str, sites: Size, hours: Size, site: fn(Int) -> Text) -> Bool {
+pub fn leaky_run(
+  port: net.Port,
+  run: Str,
+  sites: Size,
+  hours: Size,
+  site: fn(Int) -> Text,
+) -> Bool {
   send(port, run, hours * sites + 1, i => if i <= hours * sites {
     ("ALLOC", "{i.ceil_div(sites) * hour} {address(i)} 64 1000 {site(i % sites)}")
   } else {
