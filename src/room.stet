@@ -59,7 +59,7 @@ pub fn make_room_for(growth: Growth) -> Bool {
 }
 
 fn has_room_for(growth: Growth) -> Bool {
-  spare = spare_bytes(:memory_long_lived) - Reserve.ending.bytes()
+  spare = spare_bytes(:memory_long_lived) - Reserve.ending.bytes() - database.state().owed_bytes()
   match growth {
     :other => spare >= 0
     :new_objects => spare >= Reserve.following.bytes() and not is_nearly_full()

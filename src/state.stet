@@ -2,6 +2,7 @@
 import server/saved_state
 import server/store
 import ./archives { Archive, PostmortemKey }
+import ./debts { Debts }
 import ./events { Event }
 import ./heaps { Heaps }
 import ./postmortems { JudgedSite, Postmortem }
@@ -19,6 +20,7 @@ pub type State {
   // When each run ended whose rows are still in `heaps`. They're too many to remove in one change.
   unswept: store.Table<RunId, Moment> = store.Table(),
   last_run_id: RunId = 0,
+  debts: Debts = store.Table(),
 }
 
 pub State is store.Tables
@@ -210,6 +212,7 @@ fn State.end_run(edit self, key: InstanceKey, run: Run, now: Moment, min_period:
   }
 
   @runs.remove(key)
+  @debts.remove(run.id)
   @unswept.insert(run.id, now)
 }
 
@@ -432,6 +435,18 @@ spec fn is_recounting(run: Run, batch: [Event], last: Int) -> Bool {
     }
 }
 
+// ## Memory
+
+// How much more memory the data could take with no more events, just by runs ending.
+pub fn State.owed_bytes(self) -> Int {
+  debts.total(@debts) + @runs.size() * debts.max_bytes_per_instance
+}
+
+// Call this in any change to a run's objects or sites, with the events that made it.
+pub fn State.update_debt(edit self, key: InstanceKey, batch: [Event]) {
+  if @runs.get(key) is some(run) { debts.update(edit @debts, @heaps, key, run, batch) }
+}
+
 // ## Sweeping
 
 pub fn State.has_ended_objects(self) -> Bool { @unswept.size() > 0 }
@@ -446,6 +461,7 @@ pub fn State.remove_some_unlisted(edit self, key: InstanceKey) -> Bool {
   var run = @runs.get(key) else return false
   may_have_more = @heaps.remove_some_unlisted(edit run)
   @runs.put(key, run)
+  @update_debt(key, [])
   may_have_more
 }
 
