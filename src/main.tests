@@ -94,6 +94,21 @@ test "a line that isn't a command closes the connection" {
   })
 }
 
+// README.md gives this as a limit.
+test "a connection that begins like a web request is closed, but a later line may look like one" {
+  first_line = each("POST / HTTP/1.1", "EVIDENCE shop HTTP/1.1")
+  with_server(() => {
+    expect send("web", "HELLO shop w r 0\nALLOC 1 5 1 64 1000 HTTP/1.1\nTICK 2 5")
+      == "OK next=1\nOK next=3"
+    reply = write_bytes("browser", "{first_line}\nHELLO shop w r2 0\n", 1s)
+    expect reply.bytes().is_empty() and reply.is_closed()
+
+    _ = send("dev", "INSTANCES")
+    evidence = send("dev", "EVIDENCE shop HTTP/1.1")
+    expect evidence.starts_with("OK 1\n") and fields(evidence, ["run"]) == "run=r"
+  })
+}
+
 test "a shutdown doesn't wait for an idle instance" {
   with_server(() => {
     expect send("web-1", "HELLO shop web-1 first 0") == "OK next=1"
