@@ -14,6 +14,7 @@ import ./state { database }
 import ./units { Period }
 
 const max_line_size = 2_048
+const overhead_per_line = 40
 
 pub const options: listener.Options = listener.Options {
   idle_timeout: 5m,
@@ -89,26 +90,31 @@ fn serve_requests(edit connection: listener.Connection, min_period: Period) {
 
 fn send_report(edit connection: listener.Connection, query: protocol.Query, min_period: Period) {
   connection.flush()
-  lines = build_report(query, min_period)
-  room.hold_report(lines.sum(line => line.size), () => {
-    connection.send("OK {lines.size}\n")
-    for chunk in lines.chunks(100) { connection.send(chunk.join("\n") + "\n") }
-  })
-}
 
-fn build_report(query: protocol.Query, min_period: Period) -> List<Text> {
-  // Lines are copied on their way out of another task. POSTMORTEM is long but quick, so it's only
-  // tried there, to see that it fits.
+  // Lines are copied on their way out of another task, and POSTMORTEM has no memory to spare. But
+  // it's quick, so it's only measured there, and built again here once it has its room.
   if query is :postmortem(_) {
-    _ = room.build_report(() => reports.answer(database.state(), query, min_period).size)
-    return reports.answer(database.state(), query, min_period)
+    bytes = room.build_report(() => memory_of(reports.answer(database.state(), query, min_period)))
+    return room.hold_report(bytes, () => {
+      lines = reports.answer(database.state(), query, min_period)
+      send_lines(edit connection, lines)
+    })
   }
 
   // The others read all of a service's objects, so they let other connections go on meanwhile.
-  room.build_report(() => {
+  lines = room.build_report(() => {
     snapshot = database.state()
     cores.compute(() => reports.answer(snapshot, query, min_period)) else fail Rejection.down
   })
+
+  room.hold_report(memory_of(lines), () => send_lines(edit connection, lines))
+}
+
+fn memory_of(lines: [Text]) -> Size { lines.sum(line => line.size + overhead_per_line) }
+
+fn send_lines(edit connection: listener.Connection, lines: [Text]) {
+  connection.send("OK {lines.size}\n")
+  for chunk in lines.chunks(100) { connection.send(chunk.join("\n") + "\n") }
 }
 
 fn save_pending(edit feed: Feed?) {

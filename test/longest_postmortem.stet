@@ -1,5 +1,6 @@
 // The largest POSTMORTEM that the quota allows has to be answered in 256 MB, even when that's full.
 import exec
+import tasks
 import ./client { exchange, expect_report, expect_start, fill_memory, hour, long_site }
 
 const max_sites = 10_000
@@ -23,5 +24,10 @@ fn main() {
     expect_start(exchange(port, "HELLO {name} {name} c 0", 1)[0], "OK next=1")
     fill_memory(port, min_rounds: 1)
     expect_report(port, "POSTMORTEM {name}", 20_000, "instance={name} verdict=leak ")
+
+    // There's no room for two at once, so some of these may be refused, but none is reset.
+    for status in tasks.map_index(16, _ => client.read_report(port, "POSTMORTEM {name}")) {
+      if status != "OK 20000" { expect_start(status, client.down) }
+    }
   })
 }
