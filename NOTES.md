@@ -1,7 +1,8 @@
 # Notes
 
 ## Open questions
-None.
+- Should a slow reader be cut off to keep rule 15? It's taken to cover events and `HELLO`s. One large report that's still being read can take the room as well, as README.md says.
+- Rule 15 can cost more than a quarter of the objects that used to fit. It does when most of the memory goes to long sites that begin alike and have few objects each, since their postmortems could be three times as large. The rule is kept. Would you rather have postmortems stored more compactly?
 
 ## Rules that must always hold
 1. Memory that was allocated only at startup is never called a leak. Alive or released, it never makes a site a suspect.
@@ -35,6 +36,7 @@ None.
 - Like a `FREE`, a `MOVE` is accepted at a run's quota, and while `ALLOC` is refused for lack of memory. At the last resort every new `MOVE` and `FREE` is refused, even one that would take no room.
 - An object that an `ALIVE` replaces or a `RECOUNTED` ends never counts toward `cycling`.
 - `RECOUNT` and `RECOUNTED` are never refused for lack of room, and what a recount ends leaves every report and the quota at once.
+- A new instance's `HELLO` is accepted while `ALLOC` is refused for lack of memory, until the last resort.
 - A silent instance is reported as of its latest event.
 - The names of an instance's last 16 replaced runs get `ERR ended` whatever their start time, so that a dying process can't end its successor. The current run's own name gets it only with an earlier time. Each restart counts toward the 16, even under one name. They're forgotten if its current run is ended for silence.
 - A run that was ended for silence may come back, and starts with no objects. Silence counts only while the collector is up, and starts again when it restarts. An instance whose `HELLO` or events can't be saved isn't silent, but one that can't get a connection is. Nothing from a replaced or older run breaks the current one's silence.
