@@ -9,9 +9,11 @@ pub const hour = 3_600_000
 pub const uptime = 100 * hour  // Where `send_run` leaves a run.
 pub const down = "ERR down try again later"
 
-pub fn with_server<E>(variables: List<exec.EnvVar>, script: fn(net.Port) fails E) {
+// Servers that run at the same time each need their own `number`, from 0.
+pub fn with_server<E>(variables: List<exec.EnvVar>, number: Size = 0, script: fn(net.Port) fails E) {
   program = Env.get("PROGRAM") else panic("PROGRAM isn't set")
-  port = settings.port("PORT") else panic("PORT isn't set")
+  first_port = settings.port("PORT") else panic("PORT isn't set")
+  port = net.Port(Int(first_port) + number)
   command = exec.any_program(program, ["--listen", "127.0.0.1:{port}"])
   options = exec.Start { output: :pipe, error: :inherit, settings: variables }
   :started(server) = exec.start(command, options) else panic("the server didn't start")

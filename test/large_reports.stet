@@ -44,14 +44,12 @@ fn try_many_at_once(port: net.Port) {
 
 // These read only the first line, so the collector has to hold the rest.
 fn try_slow_readers(port: net.Port) {
-  var sockets = List<net.Conn>()
-  for _ in 0..12 {
-    socket = net.connect("127.0.0.1", port)
-    var connection = listener.wrap_outgoing(socket.id(), 60s)
+  sockets = List.filled_by(12, _ => net.connect("127.0.0.1", port))
+  _ = tasks.map_index(sockets.size, i => {
+    var connection = listener.wrap_outgoing(sockets[i].id(), 60s)
     connection.send("POSTMORTEM ended\n")
     expect_whole_or_down(connection.read_line(4_096).utf8_lossy(), 4 * sites)
-    sockets.push(socket)
-  }
+  })
 
   expect_service(port, "small-3")
 }

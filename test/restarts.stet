@@ -36,7 +36,7 @@ fn try_shape(shape: Shape) {
     exec.EnvVar { name: "DATA", value: "{shape.folder}" },
   ]
 
-  client.with_server(variables, port => {
+  client.with_server(variables, number: Int(shape), port => {
     if not loads.dense_run(port, "big w", 50_000) { panic("the first run was refused") }
     whole = loads.fill(k => {
       k < 9_000 and loads.leaky_run(port, "s{k} w", shape.sites, 6, number => shape.site(number))
@@ -51,6 +51,4 @@ fn try_shape(shape: Shape) {
   })
 }
 
-fn main() {
-  for shape in Shape.all { try_shape(shape) }
-}
+fn main() { _ = tasks.map(Shape.all, shape => try_shape(shape)) }
