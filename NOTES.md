@@ -2,7 +2,7 @@
 
 ## Open questions
 - Should a slow reader be cut off to keep rule 15? It's taken to cover events and `HELLO`s. One large report that's still being read can take the room as well, as README.md says.
-- Rule 15 can cost more than a quarter of the objects that used to fit. It does when most of the memory goes to long sites that begin alike and have few objects each, since their postmortems could be three times as large. The rule is kept. Would you rather have postmortems stored more compactly?
+- Rule 15 can cost more than a quarter of the objects that used to fit. It does when most of the memory goes to sites that have only a few objects each, above all if they're long and begin alike, since their postmortems could be up to three times as large. The rule is kept. Would you rather have postmortems stored more compactly?
 
 ## Rules that must always hold
 1. Memory that was allocated only at startup is never called a leak. Alive or released, it never makes a site a suspect.

@@ -9,8 +9,11 @@ import ./units { Site }
 // These were measured, and test/restarts.stet fails if they're far out.
 const min_bytes_per_object = 22
 const min_bytes_per_site = 14
-const bytes_per_line = 200  // Of a postmortem, apart from its site.
-const bytes_per_name = 32   // The same, for each name that it has.
+
+// What a postmortem takes for each line and each name, beyond their text. A line's includes 70
+// bytes for its site, since short sites that differ little are stored in less than their length.
+const bytes_per_line = 270
+const bytes_per_name = 32
 
 // An instance remembers the names of its last 16 runs, so restarts alone can take this much.
 pub const max_bytes_per_instance = 5_000

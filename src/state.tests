@@ -469,7 +469,7 @@ test "a run owes for the start that its sites share, until its objects or the ru
     send_and_count(edit state, ["ALLOC {i + 1} 1 {i} 1 1 {start}{i % 100}"])
   }
 
-  expect 100 * start.size < debts.total(state.debts) < 100 * (start.size * 5 / 4 + 100)
+  expect 100 * start.size < debts.total(state.debts) < 100 * (start.size * 5 / 4 + 200)
   match ending {
     "release" => send_and_count(edit state, List.filled_by(600, i => "FREE {i + 601} 1 {i}"))
     "recount" => {
@@ -484,7 +484,7 @@ test "a run owes for the start that its sites share, until its objects or the ru
 
 test "a run that holds more than its postmortem could owes nothing" {
   var state = State()
-  send_and_count(edit state, List.filled_by(1_000, i => "ALLOC {i + 1} 1 {i} 1 1 cart.c:{i % 100}"))
+  send_and_count(edit state, List.filled_by(2_000, i => "ALLOC {i + 1} 1 {i} 1 1 cart.c:{i % 100}"))
   expect debts.total(state.debts) == 0
 }
 

@@ -10,7 +10,11 @@ pub const uptime = 100 * hour  // Where `send_run` leaves a run.
 pub const down = "ERR down try again later"
 
 // Servers that run at the same time each need their own `number`, from 0.
-pub fn with_server<E>(variables: List<exec.EnvVar>, number: Size = 0, script: fn(net.Port) fails E) {
+pub fn with_server<E>(
+  variables: List<exec.EnvVar>,
+  number: Size = 0,
+  script: fn(net.Port) fails E,
+) {
   program = Env.get("PROGRAM") else panic("PROGRAM isn't set")
   first_port = settings.port("PORT") else panic("PORT isn't set")
   port = net.Port(Int(first_port) + number)
