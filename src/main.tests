@@ -5,7 +5,7 @@ import tasks
 import server/scenarios {
   checkpoint, close, move_clock, power_loss, send_sigterm, set_disk_fault, start, wait, write_bytes,
 }
-import ./helpers { fields, hour, hourly_leaks }
+import ./helpers { fields, hour }
 import ./room { Gauge }
 
 // A scene has no memory limit. `runtime.simulate_memory_shortage` gets new objects refused, and
@@ -20,8 +20,9 @@ FakeGauge is Gauge {
 
 with scenarios, Gauge = FakeGauge {}
 
-fn with_server(scenario: fn()) {
-  scenarios.run(main, settings: ["--listen", "127.0.0.1:8090"], scenario)
+// `settings` are flags, or variables in the form NAME=value.
+fn with_server(settings: [Str] = [], scenario: fn()) {
+  scenarios.run(main, settings: ["--listen", "127.0.0.1:8090"] + settings, scenario)
 }
 
 // Sends lines on the named connection, which stays open, and returns the reply.
@@ -29,40 +30,60 @@ fn send(connection: Str, lines: Str) -> Text {
   write_bytes(connection, "{lines}\n", 10s).bytes().utf8_lossy().trim_end()
 }
 
-const cart_leak = "verdict=leak growth_per_day=120 instances=1/1 live=50 uncertain=0 site=cart.c:9"
+// Sends lines on a connection of their own.
+fn send_once(lines: Str) -> Text {
+  reply = send("once", lines)
+  close("once")
+  reply
+}
 
-fn leaking_run(instance: Str) -> Text {
-  events = hourly_leaks([("cart.c:9", 5)]).join("\n")
-  "HELLO shop {instance} first 0\n{events}\nTICK 11 36000000"
+const ten_hours = 10 * hour
+const hello = "HELLO shop web-1 first 600000"
+const ended = "ERR ended this run has ended"
+const x_leaks = "verdict=leak growth_per_day=1536000 instances=1/1 live=640000 uncertain=0 site=x"
+
+// A HELLO, and then events 1 to 10, in which the site x leaks. Object h is allocated at hour h, and
+// its address is h in hex.
+fn leaking_run(greeting: Str = hello) -> Text {
+  events = List.filled_by(10, i => "ALLOC {i + 1} {(i + 1) * hour} {(i + 1).hex(1)} 64 1000 x")
+  "{greeting}\n{events.join("\n")}"
+}
+
+fn tick(number: Int) -> Text { "TICK {number} {ten_hours}" }
+
+// Sends that run and event 11, a TICK, on a connection that's named for the instance.
+fn report_leak(instance: Str) {
+  expect send(instance, "{leaking_run("HELLO shop {instance} first 600000")}\n{tick(11)}")
+    == "OK next=1\nOK next=12"
 }
 
 test "a developer sees what an instance has reported" {
   with_server(() => {
     expect send("dev", "INSTANCES") == "OK 0"
-    expect send("web-1", leaking_run("web-1")) == "OK next=1\nOK next=12"
-    expect send("dev", "SUSPECTS shop") == "OK 1\n{cart_leak}"
+    report_leak("web-1")
+    expect send("dev", "SUSPECTS shop") == "OK 1\n{x_leaks}"
     expect send("dev", "INSTANCES")
       .starts_with("OK 1\nservice=shop instance=web-1 run=first uptime_ms=36000000 gaps=0 heard=")
   })
 }
 
 test "a longer --period asks for more evidence" {
-  scenarios.run(main, settings: ["--listen", "127.0.0.1:8090", "--period", "2h"], () => {
-    _ = send("web-1", leaking_run("web-1"))
+  with_server(settings: ["--period", "2h"], () => {
+    report_leak("web-1")
     expect send("dev", "SITES shop").starts_with("OK 1\nverdict=young")
   })
 }
 
 test "a HELLO says how long startup lasts, and a later one may correct that" {
   with_server(() => {
-    _ = send("web-1", leaking_run("web-1"))
+    report_leak("web-1")
     for (startup, expected) in [
-      (36_000_000, "verdict=startup startup=50"),
-      (35_999_999, "verdict=young startup=45"),
+      (36_000_000, "verdict=startup startup=640000"),
+      (35_999_999, "verdict=young startup=576000"),
       (3_599_999, "verdict=leak startup=0"),
     ] {
       expect send("web-1", "HELLO shop web-1 first {startup}") == "OK next=12"
-      expect fields(send("dev", "EVIDENCE shop cart.c:9"), ["verdict", "startup"]) == expected
+      expect fields(send("dev", "EVIDENCE shop x"), ["verdict", "startup"]) == expected
     }
   })
 }
@@ -140,42 +161,33 @@ test "events need a HELLO, and a run that hasn't ended" {
   })
 }
 
-const ended = "ERR ended this run has ended"
-
-// Says HELLO for web-1 on a new connection.
-fn greet(run: Str, started: Str = "") -> Text {
-  reply = send("greeting", "HELLO shop web-1 {run} 0 {started}")
-  close("greeting")
-  reply
-}
-
 test "a late HELLO is refused just if it started earlier, even after the collector restarts" {
   with_server(() => {
-    expect greet("b", "2000") == "OK next=1"
-    expect greet("a", "1000") == ended
-    expect greet("b", "500") == "OK next=1"
+    expect send_once("HELLO shop web-1 b 0 2000") == "OK next=1"
+    expect send_once("HELLO shop web-1 a 0 1000") == ended
+    expect send_once("HELLO shop web-1 b 0 500") == "OK next=1"
     power_loss()
     start([])
-    expect greet("a", "1000") == ended
+    expect send_once("HELLO shop web-1 a 0 1000") == ended
 
-    expect greet("c", "2000") == "OK next=1"
-    expect greet("b", "3000") == ended
-    expect greet("d") == "OK next=1"
-    expect greet("a", "1000") == "OK next=1"
+    expect send_once("HELLO shop web-1 c 0 2000") == "OK next=1"
+    expect send_once("HELLO shop web-1 b 0 3000") == ended
+    expect send_once("HELLO shop web-1 d 0") == "OK next=1"
+    expect send_once("HELLO shop web-1 a 0 1000") == "OK next=1"
     for started in ["soon", "-1", "9223372036854775808"] {
-      expect greet("e", started).starts_with("ERR invalid")
+      expect send_once("HELLO shop web-1 e 0 {started}").starts_with("ERR invalid")
     }
   })
 }
 
 test "a process that wakes after its run was ended for silence can't end its successor's" {
-  scenarios.run(main, settings: ["--listen", "127.0.0.1:8090", "--forget-after", "1m"], () => {
-    expect greet("a", "1000") == "OK next=1"
+  with_server(settings: ["--forget-after", "1m"], () => {
+    expect send_once("HELLO shop web-1 a 0 1000") == "OK next=1"
     wait(3m)
     expect send("dev", "INSTANCES") == "OK 0"
 
     expect send("b", "HELLO shop web-1 b 0 2000\nALLOC 1 5 a 8 1 cart.c:9") == "OK next=1"
-    expect greet("a", "1000") == ended
+    expect send_once("HELLO shop web-1 a 0 1000") == ended
     expect send("b", "TICK 2 6") == "OK next=3"
     expect fields(send("dev", "SITES shop"), ["live"]) == "live=8"
   })
@@ -191,29 +203,29 @@ test "the events before a refused line are kept, and those after it aren't" {
 }
 
 test "while memory is short, a new object is refused, and the events before it aren't" {
-  object = each("ALLOC 14 36000000 1 5 1 cart.c:9", "ALIVE 14 36000000 1 3600000 5 1 cart.c:9")
+  object = each("ALLOC 14 36000000 1 64 1000 x", "ALIVE 14 36000000 1 3600000 64 1000 x")
   with_server(() => {
-    _ = send("web-1", leaking_run("web-1"))
+    report_leak("web-1")
     runtime.simulate_memory_shortage(true)
     events = "FREE 12 36000000 1\nFREE 13 36000000 2\n{object}"
-    expect send("again", "{leaking_run("web-1")}\n{events}")
+    expect send("again", "{leaking_run()}\n{tick(11)}\n{events}")
       == "OK next=12\nOK next=12\nERR down try again later"
     expect send("later", "HELLO shop web-1 first 0") == "OK next=14"
 
     runtime.simulate_memory_shortage(false)
-    expect send("later", "{events}\nTICK 15 36000000") == "OK next=16"
-    expect fields(send("dev", "SITES shop"), ["live", "uncertain"]) == "live=45 uncertain=0"
+    expect send("later", "{events}\n{tick(15)}") == "OK next=16"
+    expect fields(send("dev", "SITES shop"), ["live", "uncertain"]) == "live=576000 uncertain=0"
   })
 }
 
 test "a run ends after a day of silence, and leaves a postmortem" {
   with_server(() => {
-    for instance in ["quiet", "busy"] { _ = send(instance, leaking_run(instance)) }
+    for instance in ["quiet", "busy"] { report_leak(instance) }
     wait(20h, jumps: 20)
     expect send("busy again", "HELLO shop busy first 0") == "OK next=12"
     wait(8h, jumps: 8)
 
-    expect send("dev", "SUSPECTS shop") == "OK 1\n{cart_leak}"
+    expect send("dev", "SUSPECTS shop") == "OK 1\n{x_leaks}"
     expect send("dev", "POSTMORTEM shop").starts_with("OK 1\ninstance=quiet verdict=leak")
     expect send("quiet again", "HELLO shop quiet first 0") == "OK next=1"
 
@@ -227,7 +239,7 @@ test "a run ends after a day of silence, and leaves a postmortem" {
 }
 
 test "a silent run leaves a postmortem even if it had no suspects" {
-  scenarios.run(main, settings: ["--listen", "127.0.0.1:8090", "--forget-after", "1m"], () => {
+  with_server(settings: ["--forget-after", "1m"], () => {
     _ = send("web-1", "HELLO shop web-1 first 0\nALLOC 1 1 a 8 1 cart.c:9\nTICK 2 36000000")
     wait(3m)
     expect send("dev", "POSTMORTEM shop").starts_with("OK 1\ninstance=web-1 verdict=settled")
@@ -235,7 +247,7 @@ test "a silent run leaves a postmortem even if it had no suspects" {
 }
 
 test "a run is ended only once it has been silent for all of --forget-after" {
-  scenarios.run(main, settings: ["--listen", "127.0.0.1:8090", "--forget-after", "1h"], () => {
+  with_server(settings: ["--forget-after", "1h"], () => {
     _ = send("web-1", "HELLO shop web-1 first 0")
     wait(59m, jumps: 59)
     expect send("dev", "INSTANCES").starts_with("OK 1\n")
@@ -246,18 +258,18 @@ test "a run is ended only once it has been silent for all of --forget-after" {
 
 test "the collector's own downtime isn't an instance's silence" {
   with_server(() => {
-    _ = send("web-1", leaking_run("web-1"))
+    report_leak("web-1")
     send_sigterm()
     move_clock(72h)
     start([])
     wait(3m)
-    expect send("dev", "SUSPECTS shop") == "OK 1\n{cart_leak}"
+    expect send("dev", "SUSPECTS shop") == "OK 1\n{x_leaks}"
   })
 }
 
 test "an instance that's turned away while the disk is full isn't silent" {
-  scenarios.run(main, settings: ["--listen", "127.0.0.1:8090", "--forget-after", "1h"], () => {
-    _ = send("web-1", leaking_run("web-1"))
+  with_server(settings: ["--forget-after", "1h"], () => {
+    report_leak("web-1")
     set_disk_fault(:full)
     for attempt in 0..9 {
       wait(10m, jumps: 10)
@@ -266,7 +278,7 @@ test "an instance that's turned away while the disk is full isn't silent" {
 
     set_disk_fault(:ok)
     wait(2m)
-    expect send("dev", "SUSPECTS shop") == "OK 1\n{cart_leak}"
+    expect send("dev", "SUSPECTS shop") == "OK 1\n{x_leaks}"
   })
 }
 
@@ -291,14 +303,14 @@ test "whatever troubles the collector, a run lasts just while its instance keeps
   troubles: [Trouble; 3],
 ) {
   set_time_limit(120s)
-  scenarios.run(main, settings: ["--listen", "127.0.0.1:8090", "--forget-after", "4m"], () => {
-    for instance in ["trying", "quiet"] { _ = send(instance, leaking_run(instance)) }
+  with_server(settings: ["--forget-after", "4m"], () => {
+    for instance in ["trying", "quiet"] { report_leak(instance) }
     var next: Int? = 12  // It's none once the connection has broken.
     for trouble in troubles {
       cause(trouble)
       wait(210s)
       line = if next is some(number) and trouble is not :restart {
-        "TICK {number} 36000000"
+        tick(number)
       } else {
         close("trying")
         "HELLO shop trying first 0"
@@ -309,7 +321,7 @@ test "whatever troubles the collector, a run lasts just while its instance keeps
 
     cause(:fine)
     wait(210s)
-    expect send("dev", "EVIDENCE shop cart.c:9").starts_with("OK 1\ninstance=trying verdict=leak")
+    expect send("dev", "EVIDENCE shop x").starts_with("OK 1\ninstance=trying verdict=leak")
     wait(2m)
     expect send("dev", "INSTANCES") == "OK 0"
   })
@@ -317,27 +329,27 @@ test "whatever troubles the collector, a run lasts just while its instance keeps
 
 test "an older process doesn't break the current run's silence, even while the disk is bad" {
   trouble = each(Trouble.fine, Trouble.full_disk, Trouble.failing_disk)
-  scenarios.run(main, settings: ["--listen", "127.0.0.1:8090", "--forget-after", "5m"], () => {
+  with_server(settings: ["--forget-after", "5m"], () => {
     _ = send("replaced", "HELLO shop web-1 a 0 1000")
-    _ = greet("b", "2000")
+    _ = send_once("HELLO shop web-1 b 0 2000")
     cause(trouble)
     for minute in 1..=5 {
       wait(1m)
       _ = send("other {minute}", "HELLO mail web-{minute} first 0")  // This meets the fault.
-      expect greet("late", "1500").starts_with("ERR ")
+      expect send_once("HELLO shop web-1 late 0 1500").starts_with("ERR ")
       if minute == 4 { expect send("replaced", "TICK 1 0").starts_with("ERR ") }
     }
 
     cause(:fine)
     wait(2m)
     expect send("dev", "SITES shop").starts_with("ERR missing")
-    expect greet("late", "1500") == "OK next=1"
+    expect send_once("HELLO shop web-1 late 0 1500") == "OK next=1"
   })
 }
 
 test "with TOKENS set, nothing works without one" {
   token = "0123456789abcdef0123456789abcdef"
-  scenarios.run(main, settings: ["--listen", "127.0.0.1:8090", "TOKENS=fleet:{token}"], () => {
+  with_server(settings: ["TOKENS=fleet:{token}"], () => {
     for line in ["INSTANCES", "HELLO shop web-1 first 0", "AUTH wrong\nINSTANCES"] {
       expect send(line, line) == "ERR denied begin with AUTH and a valid token"
     }
@@ -349,11 +361,11 @@ test "with TOKENS set, nothing works without one" {
 test "a run that's sent on several connections at once counts once" {
   with_server(() => {
     simulate(only: [], () => {
-      replies = tasks.map_index(3, i => send("copy-{i}", leaking_run("web-1")))
+      replies = tasks.map_index(3, i => send("copy-{i}", "{leaking_run()}\n{tick(11)}"))
       expect replies.all(reply => reply.ends_with("OK next=12"))
     })
 
-    expect send("dev", "SUSPECTS shop") == "OK 1\n{cart_leak}"
+    expect send("dev", "SUSPECTS shop") == "OK 1\n{x_leaks}"
   })
 }
 
@@ -384,19 +396,17 @@ test "whichever way first HELLOs race, the process that started last has the run
 
 test "whatever fails, confirmed events are kept, and a resend leaves no gap and no double" {
   with_server(() => {
-    reply = simulate(() => send("first try", leaking_run("web-1")))
-    if reply.ends_with("OK next=12") {
-      expect send("early", "SUSPECTS shop") == "OK 1\n{cart_leak}"
-    }
+    reply = simulate(() => send("first try", "{leaking_run()}\n{tick(11)}"))
+    if reply.ends_with("OK next=12") { expect send("early", "SUSPECTS shop") == "OK 1\n{x_leaks}" }
 
-    expect send("second try", leaking_run("web-1")).ends_with("OK next=12")
-    expect send("dev", "SUSPECTS shop") == "OK 1\n{cart_leak}"
+    expect send("second try", "{leaking_run()}\n{tick(11)}").ends_with("OK next=12")
+    expect send("dev", "SUSPECTS shop") == "OK 1\n{x_leaks}"
   })
 }
 
 test "whatever fails during a restart, the run leaves exactly one postmortem" {
   with_server(() => {
-    _ = send("old", leaking_run("web-1"))
+    report_leak("web-1")
     _ = simulate(() => send("first try", "HELLO shop web-1 second 0"))
     expect send("second try", "HELLO shop web-1 second 0\nSITES shop") == "OK next=1\nOK 0"
     expect send("dev", "POSTMORTEM shop").starts_with("OK 1\ninstance=web-1 verdict=leak")
@@ -404,15 +414,6 @@ test "whatever fails during a restart, the run leaves exactly one postmortem" {
 }
 
 // ## Recounts
-
-const ten_hours = 10 * hour
-const hello = "HELLO shop web-1 r1 600000"
-const x_leaks = "verdict=leak growth_per_day=1536000 instances=1/1 live=640000 uncertain=0 site=x"
-
-// Object h was allocated at hour h.
-fn the_ten() -> Text {
-  List.filled_by(10, i => "ALLOC {i + 1} {(i + 1) * hour} {(i + 1).hex(1)} 64 1000 x").join("\n")
-}
 
 // Numbers events from `first` on, and puts them all at hour 10.
 fn numbered(first: Int, events: [Text]) -> Text {
@@ -434,12 +435,12 @@ fn report_on_x(names: [Str]) -> Text { fields(send("dev", "EVIDENCE shop x"), na
 
 test "a recount makes a leak certain again, until the next gap" {
   with_server(() => {
-    _ = send("web", "{hello}\n{the_ten()}\nTICK 12 {ten_hours}")
+    _ = send("web", "{leaking_run()}\n{tick(12)}")
     expect report_on_x(["verdict"]) == "verdict=uncertain"
     expect send("web", numbered(13, recount(listing(1, 10)))) == "OK next=25 objects=10 uncertain=0"
     expect send("dev", "SITES shop") == "OK 1\n{x_leaks}"
     expect report_on_x(["since_ms", "gaps"]) == "since_ms=3600000 gaps=1"
-    _ = send("web", "TICK 26 {ten_hours}")
+    _ = send("web", tick(26))
     expect report_on_x(["verdict", "uncertain"]) == "verdict=uncertain uncertain=640000"
   })
 }
@@ -469,7 +470,7 @@ test "what a recount ends or replaces isn't a release, but a later FREE of a lis
 
 test "RECOUNTED ends nothing without a RECOUNT or after a gap, and goes by the latest RECOUNT" {
   with_server(() => {
-    _ = send("web", "{hello}\n{the_ten()}")
+    _ = send("web", leaking_run())
     expect send("web", "RECOUNTED 12 {ten_hours}") == "OK next=13 objects=10 uncertain=10"
     _ = send("web", numbered(13, ["RECOUNT"] + listing(1, 5)))
     expect send("web", numbered(20, listing(6, 9) + ["RECOUNTED"]))
@@ -484,7 +485,7 @@ test "RECOUNTED ends nothing without a RECOUNT or after a gap, and goes by the l
 test "a recount outlasts a restart of the collector, and a repeated RECOUNTED only gets its reply" {
   with_server(() => {
     begun = numbered(12, ["RECOUNT"] + listing(1, 5) + ["ALLOC b 64 1000 x", "FREE 2", "TICK"])
-    expect send("before", "{hello}\n{the_ten()}\n{begun}") == "OK next=1\nOK next=21"
+    expect send("before", "{leaking_run()}\n{begun}") == "OK next=1\nOK next=21"
     power_loss()
     start([])
     expect send("after", "{hello}\n{begun}") == "OK next=21\nOK next=21"
@@ -502,7 +503,7 @@ test "a run that has lost its objects can list them, and their births decide wha
   )
 
   with_server(() => {
-    expect send("web", "HELLO shop web-1 r1 {startup}\n{numbered(500, recount(listing(1, 10)))}")
+    expect send("web", "HELLO shop web-1 first {startup}\n{numbered(500, recount(listing(1, 10)))}")
       == "OK next=1\nOK next=512 objects=10 uncertain=0"
     expect send("dev", "SITES shop") == "OK 1\n{expected}"
   })
@@ -510,9 +511,9 @@ test "a run that has lost its objects can list them, and their births decide wha
 
 test "an unfinished recount ends with its run, and touches no other" {
   with_server(() => {
-    _ = send("web-2", "HELLO shop web-2 r1 600000\n{the_ten()}\nTICK 11 {ten_hours}")
-    _ = send("web", "{hello}\n{the_ten()}\n{numbered(12, ["RECOUNT"] + listing(1, 2) + ["TICK"])}")
-    expect send("web", "HELLO shop web-1 r2 600000\nRECOUNT 1 0\nRECOUNTED 2 0")
+    report_leak("web-2")
+    _ = send("web", "{leaking_run()}\n{numbered(12, ["RECOUNT"] + listing(1, 2) + ["TICK"])}")
+    expect send("web", "HELLO shop web-1 second 600000\nRECOUNT 1 0\nRECOUNTED 2 0")
       == "OK next=1\nOK next=3 objects=0 uncertain=0"
     names = ["verdict", "growth_per_day", "samples", "live", "uncertain"]
     expect fields(send("dev", "POSTMORTEM shop"), names)
@@ -524,7 +525,7 @@ test "an unfinished recount ends with its run, and touches no other" {
 test "a recount's events are refused as any others are" {
   event = each("RECOUNT 11 0", "RECOUNTED 11 0", "ALIVE 11 0 1 0 64 1000 x")
   with_server(() => {
-    expect send("first", "{hello}\n{the_ten()}\nALIVE 11 36000000 1 36000001 64 1000 x")
+    expect send("first", "{leaking_run()}\nALIVE 11 36000000 1 36000001 64 1000 x")
       .starts_with("OK next=1\nERR invalid")
     expect send("second", "{hello}\n{event}").starts_with("OK next=11\nERR backward")
     expect send("stranger", event).starts_with("ERR no_hello")
@@ -533,7 +534,7 @@ test "a recount's events are refused as any others are" {
 
 test "while memory is short, a recount still begins and ends, but lists nothing" {
   with_server(() => {
-    _ = send("web", "{hello}\n{the_ten()}\nTICK 11 {ten_hours}")
+    _ = send("web", "{leaking_run()}\n{tick(11)}")
     runtime.simulate_memory_shortage(true)
     expect send("web", numbered(1 << 40, recount(listing(1, 1)))) == "ERR down try again later"
     expect send("again", "{hello}\n{numbered((1 << 40) + 1, ["RECOUNTED"])}")
@@ -543,7 +544,7 @@ test "while memory is short, a recount still begins and ends, but lists nothing"
 
 test "a recount that's sent on several connections at once counts once" {
   with_server(() => {
-    events = "{hello}\n{the_ten()}\n{numbered(12, recount(listing(1, 9)))}"
+    events = "{leaking_run()}\n{numbered(12, recount(listing(1, 9)))}"
     simulate(only: [], () => {
       replies = tasks.map_index(3, i => send("copy-{i}", events))
       expect replies.all(reply => reply.ends_with("OK next=23 objects=9 uncertain=0"))
@@ -555,7 +556,7 @@ test "a recount that's sent on several connections at once counts once" {
 
 test "whatever fails during a recount, it ends all that it should or nothing, and can be resent" {
   with_server(() => {
-    _ = send("web", "{hello}\n{the_ten()}\nTICK 12 {ten_hours}")
+    _ = send("web", "{leaking_run()}\n{tick(12)}")
     events = "{hello}\n{numbered(13, recount(listing(1, 8)))}"
     confirmed = "OK next=23 objects=8 uncertain=0"
     reply = simulate(() => send("first try", events))
@@ -570,8 +571,6 @@ test "whatever fails during a recount, it ends all that it should or nothing, an
 
 // ## Moves
 
-fn send_the_ten() { expect send("web", "{hello}\n{the_ten()}") == "OK next=1" }
-
 // Sends events from number `first` on, and then a TICK, which has to confirm them all.
 fn confirm(first: Int, events: [Text]) {
   expect send("web", numbered(first, events + ["TICK"])) == "OK next={first + events.size + 1}"
@@ -584,14 +583,14 @@ fn sites() -> List<Text> {
 
 fn expect_x_as_it_was() { expect send("dev", "SITES shop") == "OK 1\n{x_leaks}" }
 
-// Moves each of the ten up by 0x100.
+// Moves each of the leaked objects up by 0x100.
 fn compaction() -> List<Text> {
   List.filled_by(10, i => "MOVE {(i + 1).hex(1)} {(i + 0x101).hex(1)}")
 }
 
 test "a moved object keeps its age, and is released at its new address and not its old one" {
   with_server(() => {
-    send_the_ten()
+    expect send("web", leaking_run()) == "OK next=1"
     confirm(11, compaction())
     expect_x_as_it_was()
     expect report_on_x(["samples", "since_ms"]) == "samples=10 since_ms=3600000"
@@ -604,7 +603,7 @@ test "a moved object keeps its age, and is released at its new address and not i
 
 test "a move ends the object that it lands on, which counts as a release" {
   with_server(() => {
-    send_the_ten()
+    expect send("web", leaking_run()) == "OK next=1"
     confirm(11, ["ALLOC b 5 1000 y", "MOVE b 2"])
     expect sites() == ["verdict=cycling live=576000 site=x", "verdict=young live=5000 site=y"]
     confirm(14, ["FREE 2"])
@@ -614,7 +613,7 @@ test "a move ends the object that it lands on, which counts as a release" {
 
 test "a move to the same address changes nothing, and one from an empty address empties the other" {
   with_server(() => {
-    send_the_ten()
+    expect send("web", leaking_run()) == "OK next=1"
     confirm(11, ["MOVE 2 0x02", "MOVE ff ee"])
     expect_x_as_it_was()
     confirm(14, ["MOVE ff a"])
@@ -632,7 +631,7 @@ test "a moved object is still from startup, and its old address is free for anot
 
 test "moves outlast a restart of the collector, and aren't made again when they're resent" {
   with_server(() => {
-    send_the_ten()
+    expect send("web", leaking_run()) == "OK next=1"
     moves = numbered(11, ["MOVE 1 b", "MOVE 2 1", "TICK"])
     expect send("web", moves) == "OK next=14"
     power_loss()
@@ -646,7 +645,7 @@ test "moves outlast a restart of the collector, and aren't made again when they'
 
 test "a MOVE is refused as any other event is" {
   with_server(() => {
-    send_the_ten()
+    expect send("web", leaking_run()) == "OK next=1"
     expect send("web", "MOVE 11 36000000 1 zz").starts_with("ERR invalid")
     expect send("second", "{hello}\nMOVE 11 36000000 1").starts_with("OK next=11\nERR unknown")
     expect send("third", "{hello}\nMOVE 11 0 1 2").starts_with("OK next=11\nERR backward")
@@ -670,7 +669,7 @@ test "while memory is short, a whole compaction is accepted" {
 test "so is a single move, wherever it lands" {
   (event, samples) = each(("MOVE 1 ffffffffffffffff", 10), ("MOVE 1 2", 9), ("MOVE ff 2", 9))
   with_server(() => {
-    send_the_ten()
+    expect send("web", leaking_run()) == "OK next=1"
     runtime.simulate_memory_shortage(true)
     confirm(1 << 40, [event])
     expect report_on_x(["samples"]) == "samples={samples}"
@@ -680,7 +679,7 @@ test "so is a single move, wherever it lands" {
 test "as a last resort a move or a release is refused, which changes nothing, and can be resent" {
   (event, samples) = each(("MOVE 1 2", 9), ("FREE 1", 9), ("ALLOC b 64 1000 x", 11))
   with_server(() => {
-    send_the_ten()
+    expect send("web", leaking_run()) == "OK next=1"
     confirm(11, ["MOVE a c"])
     Gauge.is_full = true
     expect send("web", numbered(11, ["MOVE a c", "TICK", "TICK", event]))
@@ -696,12 +695,12 @@ test "as a last resort a move or a release is refused, which changes nothing, an
 
 test "so is a new instance, but never a recount or a restart" {
   with_server(() => {
-    send_the_ten()
+    expect send("web", leaking_run()) == "OK next=1"
     Gauge.is_full = true
-    expect send("new", "HELLO shop web-2 r1 0") == "ERR down try again later"
+    expect send("new", "HELLO shop web-2 first 0") == "ERR down try again later"
     expect send("web", "RECOUNT 11 {ten_hours}\nRECOUNTED 13 {ten_hours}")
       == "OK next=14 objects=10 uncertain=10"
-    expect send("web", "HELLO shop web-1 r2 0") == "OK next=1"
+    expect send("web", "HELLO shop web-1 second 0") == "OK next=1"
     expect fields(send("dev", "POSTMORTEM shop"), ["samples"]) == "samples=10"
     expect fields(send("dev", "INSTANCES"), ["instance"]) == "instance=web-1"
   })
@@ -709,8 +708,8 @@ test "so is a new instance, but never a recount or a restart" {
 
 test "what an ended run held is cleared away before anything is refused for its room" {
   with_server(() => {
-    send_the_ten()
-    expect send("web", "HELLO shop web-1 r2 0") == "OK next=1"
+    expect send("web", leaking_run()) == "OK next=1"
+    expect send("web", "HELLO shop web-1 second 0") == "OK next=1"
     expect scenarios.stored_rows("heaps.objects").size == 10
     Gauge.is_full = true
     expect send("web", "FREE 1 0 1") == "ERR down try again later"
@@ -725,7 +724,7 @@ fn slide_down() -> Text {
 
 test "a compaction that's sent on several connections at once is made once" {
   with_server(() => {
-    send_the_ten()
+    expect send("web", leaking_run()) == "OK next=1"
     simulate(only: [], () => {
       replies = tasks.map_index(3, i => send("copy-{i}", "{hello}\n{slide_down()}"))
       expect replies.all(reply => reply.ends_with("OK next=22"))
@@ -737,7 +736,7 @@ test "a compaction that's sent on several connections at once is made once" {
 
 test "whatever fails during a compaction, no object is lost or doubled, and it can be resent" {
   with_server(() => {
-    send_the_ten()
+    expect send("web", leaking_run()) == "OK next=1"
     reply = simulate(() => send("first try", "{hello}\n{slide_down()}"))
     expect send("asking", hello) == "OK next=22" or not reply.ends_with("OK next=22")
     expect_x_as_it_was()
@@ -751,16 +750,9 @@ test "whatever fails during a compaction, no object is lost or doubled, and it c
 
 // ## A run name that repeats
 
-// Sends lines on a connection of their own.
-fn send_once(lines: Str) -> Text {
-  reply = send("once", lines)
-  close("once")
-  reply
-}
-
 test "a later process with the same run name is a restart, even after the collector restarts" {
   with_server(() => {
-    expect send("first", "HELLO s w 1 600000 1000\n{the_ten()}\nTICK 11 36000000")
+    expect send("first", "{leaking_run("HELLO s w 1 600000 1000")}\n{tick(11)}")
       == "OK next=1\nOK next=12"
     expect send("second", "HELLO s w 1 600000 2000") == "OK next=1"
     expect send("second", "ALLOC 1 700000 ff 64 1000 y\nTICK 2 700000") == "OK next=3"
@@ -768,7 +760,7 @@ test "a later process with the same run name is a restart, even after the collec
       == "OK 1\nverdict=young growth_per_day=0 instances=1/1 live=64000 uncertain=0 site=y"
     expect fields(send_once("POSTMORTEM s"), ["verdict", "samples", "run", "site"])
       == "verdict=leak samples=10 run=1 site=x"
-    expect send("first", "TICK 12 36000000") == ended
+    expect send("first", tick(12)) == ended
 
     power_loss()
     start([])
