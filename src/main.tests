@@ -1,5 +1,5 @@
 // These tests, and those in scenes/, run the real main on a simulated network, disk and clock.
-import server/scenarios { checkpoint, close, send_sigterm, write_bytes }
+import server/scenarios { checkpoint, close, run_command, send_sigterm, write_bytes }
 import ./helpers { fields, hour }
 
 with scenarios
@@ -82,12 +82,67 @@ test "a developer sees what an instance has reported" {
   })
 }
 
+test "instances are listed in the byte order of their service, and then of their own name" {
+  with_server(() => {
+    for names in ["t b", "s w2", "s w10", "s W"] {
+      expect send_once("HELLO {names} r 0\nALLOC 1 5 1 64 1000 x\nTICK 2 5")
+        == "OK next=1\nOK next=3"
+    }
+
+    expect fields(send("dev", "INSTANCES"), ["instance"])
+      == "instance=W instance=w10 instance=w2 instance=b"
+    expect fields(send("dev", "EVIDENCE s x"), ["instance"])
+      == "instance=W instance=w10 instance=w2"
+  })
+}
+
+test "leaks that tie go by what they hold and then by name, but only by name in a postmortem" {
+  leak = "verdict=leak growth_per_day=1536000 instances=1/1"
+  leaks = "{leak} live=645000 uncertain=0 site=c\n{leak} live=640000 uncertain=0 site=a\n"
+    + "{leak} live=640000 uncertain=0 site=b"
+
+  with_server(() => {
+    events = List.filled_by(30, i => {
+      "ALLOC {i + 2} {(i / 3 + 1) * hour} {i + 2} 64 1000 {["b", "a", "c"][i % 3]}"
+    })
+
+    expect send("w", "HELLO s w r 600000\nALLOC 1 50 1 5 1000 c\n{events.join("\n")}\n{tick(32)}")
+      == "OK next=1\nOK next=33"
+    for query in ["SUSPECTS s", "SITES s"] { expect send("dev", query) == "OK 3\n{leaks}" }
+
+    // These are too many for SUSPECTS to sum up.
+    others = List.filled_by(3_000, i => "ALLOC {i + 1} 5 {i} 64 1000 {"{i}".pad_end(1_024, 'x')}")
+    expect send("v", "HELLO s v r 0") == "OK next=1"
+    expect send("v", "{others.join("\n")}\nTICK 3001 5") == "OK next=3002"
+    expect send("dev", "SUSPECTS s") == "OK 3\n{leaks}"
+    expect send("dev", "SITES s").starts_with("OK 3003\n{leaks}\n")
+
+    expect send("w", "HELLO s w r2 0") == "OK next=1"
+    expect fields(send("dev", "POSTMORTEM s"), ["site"]) == "site=a site=b site=c"
+    expect send("dev", "SUSPECTS s") == "OK 0"
+  })
+}
+
 // ## Settings
 
 test "a longer --period asks for more evidence" {
   with_server(settings: ["--period", "2h"], () => {
     report_leak("web-1")
     expect send("dev", "SITES shop").starts_with("OK 1\nverdict=young")
+  })
+}
+
+test "the server doesn't start if --period or --forget-after is under a minute" {
+  flag = each("--period", "--forget-after")
+  scenarios.run(main, autostart: false, () => {
+    ending = run_command("--listen 127.0.0.1:8090 {flag} 59s")
+    expect ending.exit_code == 2 and ending.stderr.contains("{flag} must be")
+  })
+}
+
+test "--period and --forget-after may both be a minute" {
+  with_server(settings: ["--period", "1m", "--forget-after", "1m"], () => {
+    expect send("dev", "INSTANCES") == "OK 0"
   })
 }
 
@@ -108,6 +163,15 @@ test "a line may have 2,048 bytes" {
   with_server(() => {
     expect send("dev", "INSTANCES".pad_end(2_048)) == "OK 0"
     expect send("dev", "INSTANCES".pad_end(2_049)).starts_with("ERR invalid")
+  })
+}
+
+test "a line may end in CR and LF, and a reply's lines end in LF alone" {
+  with_server(() => {
+    lines = "HELLO s w r 0\r\nALLOC 1 5 1 64 1000 add to cart\r\nTICK 2 5\r\nSITES s\r\n"
+    expect write_bytes("web", lines, 10s).bytes().utf8_lossy()
+      == "OK next=1\nOK next=3\nOK 1\n"
+        + "verdict=young growth_per_day=0 instances=1/1 live=64000 uncertain=0 site=add to cart\n"
   })
 }
 
@@ -133,6 +197,19 @@ test "a connection that begins like a web request is closed, but a later line ma
     _ = send("dev", "INSTANCES")
     evidence = send("dev", "EVIDENCE shop HTTP/1.1")
     expect evidence.starts_with("OK 1\n") and fields(evidence, ["run"]) == "run=r"
+  })
+}
+
+test "five minutes of silence close a connection, which loses no event and makes no gap" {
+  with_server(() => {
+    expect send("web", "HELLO s w r 0\nALLOC 1 5 1 64 1000 x") == "OK next=1"
+    early = write_bytes("web", "", 295s)
+    expect early.bytes().is_empty() and not early.is_closed()
+    late = write_bytes("web", "", 10s)
+    expect late.bytes().is_empty() and late.is_closed()
+
+    expect send("again", "HELLO s w r 0") == "OK next=2"
+    expect fields(send("dev", "EVIDENCE s x"), ["uncertain", "gaps"]) == "uncertain=0 gaps=0"
   })
 }
 

@@ -99,6 +99,16 @@ test "a late HELLO is refused just if it started earlier, even after the collect
   })
 }
 
+test "each restart counts toward the 16 replaced runs that are refused, even under one name" {
+  with_server(() => {
+    expect send("web", "HELLO s w a 0") == "OK next=1"
+    for started in 1..=16 { expect send("web", "HELLO s w 1 0 {started}") == "OK next=1" }
+    expect send("web", "HELLO s w a 0") == ended
+    expect send("again", "HELLO s w 1 0 17") == "OK next=1"
+    expect send("again", "HELLO s w a 0") == "OK next=1"
+  })
+}
+
 test "a process that wakes after its run was ended for silence can't end its successor's" {
   with_server(settings: ["--forget-after", "1m"], () => {
     expect send_once("HELLO shop web-1 a 0 1000") == "OK next=1"
