@@ -2,6 +2,37 @@ import random
 import ./helpers { ask, fields, hour, hourly_leaks, send, web_1, web_2 }
 import ./runs { Hello }
 
+// ## Planning a run
+
+const cart = Hello { ..web_1, run: "r1", startup: 600_000 }
+
+// An event that has no number yet.
+type Planned { uptime: Int, command: Text, details: Text }
+
+// One object in a thousand is sampled.
+fn allocation(uptime: Int, address: Int, size: Int = 1_000, site: Str = "cache.c:31") -> Planned {
+  Planned { uptime, command: "ALLOC", details: "{address} {size} 1000 {site}" }
+}
+
+fn release(uptime: Int, address: Int) -> Planned {
+  Planned { uptime, command: "FREE", details: "{address}" }
+}
+
+// Sends the events in order of uptime, and then a tick at hour `hours`. The run drops `lost` events
+// before that tick.
+fn planned_run(events: [Planned], hours: Int, hello: Hello = cart, lost: Int = 0) -> State {
+  var state = State(), lines = List<Text>()
+  for i, event in events.sorted_by(each => each.uptime) {
+    lines.push("{event.command} {i + 1} {event.uptime} {event.details}")
+  }
+
+  lines.push("TICK {events.size + lost + 1} {hours * hour}")
+  send(edit state, hello, lines)
+  state
+}
+
+// ## Each report
+
 test "leaks are ranked by their growth, ahead of any uncertain suspect" {
   var state = State()
   send(edit state, web_1, hourly_leaks([("drip", 1), ("gush", 100)]))
@@ -151,18 +182,10 @@ test "sites with the same verdict and growth go by how much they hold" {
 
 // ## A leak that slows down
 
-const cart = Hello { ..web_1, run: "r1", startup: 600_000 }
-
-// A run with a sample of each size, an hour apart. It drops `lost` events before its last tick.
+// A run with a sample of each size, an hour apart.
 fn cart_run(sizes: [Int], hello: Hello = cart, lost: Int = 0) -> State {
-  var state = State(), lines = List<Text>()
-  for i, size in sizes {
-    lines.push("ALLOC {i + 1} {(i + 1) * hour} {i} {size} 1000 cart.c:88")
-  }
-
-  lines.push("TICK {sizes.size + lost + 1} {sizes.size * hour}")
-  send(edit state, hello, lines)
-  state
+  samples = List.filled_by(sizes.size, i => allocation((i + 1) * hour, i, sizes[i], "cart.c:88"))
+  planned_run(samples, sizes.size, hello, lost)
 }
 
 fn slowed(after: Int, hours: Int) -> List<Int> {
@@ -229,35 +252,15 @@ test "a site hasn't stopped slowing until its periods are a day long" {
 
 // ## A cache that keeps its popular entries
 
-// An event that has no number yet.
-type Planned { hours: Int, command: Text, details: Text }
-
-fn allocation(hours: Int, address: Int, size: Int = 1_000) -> Planned {
-  Planned { hours, command: "ALLOC", details: "{address} {size} 1000 cache.c:31" }
-}
-
-fn release(hours: Int, address: Int) -> Planned {
-  Planned { hours, command: "FREE", details: "{address}" }
-}
-
-// A run of 505 hours, which make periods of 56. It drops `lost` events before its last tick.
-fn cache_run(events: [Planned], lost: Int = 0) -> State {
-  var state = State(), lines = List<Text>()
-  for i, event in events.sorted_by(each => each.hours) {
-    lines.push("{event.command} {i + 1} {event.hours * hour} {event.details}")
-  }
-
-  lines.push("TICK {events.size + lost + 1} {505 * hour}")
-  send(edit state, cart, lines)
-  state
-}
+// A run of 505 hours, which make periods of 56.
+fn cache_run(events: [Planned], lost: Int = 0) -> State { planned_run(events, 505, lost: lost) }
 
 // It fills in its first hour, keeps 100 entries, and replaces one of the other 30 every ten hours.
 fn full_cache() -> List<Planned> {
-  var events = List.filled_by(130, address => allocation(1, address))
+  var events = List.filled_by(130, address => allocation(hour, address))
   for miss in 0..50 {
-    (hours, address) = (11 + 10 * miss, miss % 30)
-    events.extend([release(hours, address), allocation(hours, address)])
+    (uptime, address) = ((11 + 10 * miss) * hour, miss % 30)
+    events.extend([release(uptime, address), allocation(uptime, address)])
   }
 
   events
@@ -288,7 +291,7 @@ test "a full cache is still cycling after a gap" {
 }
 
 test "a leak at a full cache's own site is found" {
-  leak = List.filled_by(505, i => allocation(i + 1, 1_000 + i))
+  leak = List.filled_by(505, i => allocation((i + 1) * hour, 1_000 + i))
   expect ask(cache_run(full_cache() + leak), "SUSPECTS shop") == [
     "verdict=leak growth_per_day=26357142 instances=1/1 live=635000000 uncertain=0 site=cache.c:31",
   ]
@@ -296,7 +299,7 @@ test "a leak at a full cache's own site is found" {
 
 // README.md gives this as a limit.
 test "a small leak at a full cache's own site is still hidden after three weeks" {
-  leak = List.filled_by(505, i => allocation(i + 1, 1_000 + i, size: 100))
+  leak = List.filled_by(505, i => allocation((i + 1) * hour, 1_000 + i, size: 100))
   expect ask(cache_run(full_cache() + leak), "SUSPECTS shop") == []
 }
 
@@ -335,8 +338,11 @@ test "a full cache is a suspect when its releases round down to under five perio
 // One object is kept from each period: the older four have these sizes, and the rest 300. An extra
 // one from the first hour is released at hour `freed`.
 fn one_release(older: [Int; 4], extra: Int, freed: Int = 505) -> State {
-  kept = List.filled_by(8, i => allocation(1 + 56 * i, i, if i < 4 { older[i] } else { 300 }))
-  cache_run(kept + [allocation(1, 8, extra), release(freed, 8)])
+  kept = List.filled_by(8, i => {
+    allocation((1 + 56 * i) * hour, i, if i < 4 { older[i] } else { 300 })
+  })
+
+  cache_run(kept + [allocation(hour, 8, extra), release(freed * hour, 8)])
 }
 
 fn verdict_and_growth(state: State) -> Text {
@@ -370,19 +376,15 @@ test "a small first period counts for just what it left" {
 
 // It has 168 entries, and replaces one an hour for 100 hours.
 fn prefilled_cache(is_released: Bool, has_leak: Bool = false) -> State {
-  var state = State()
-  var lines = List.filled_by(168, i => "ALLOC {i + 1} 1000 {i + 1} 1000 1000 x")
+  var events = List.filled_by(168, i => allocation(1_000, i + 1, site: "x"))
   for hours in 1..=100 {
     uptime = hours * hour
-    if is_released { lines.push("FREE {lines.size + 1} {uptime} {hours}") }
-    lines.push("ALLOC {lines.size + 1} {uptime} {hours} 1000 1000 x")
-    if has_leak {
-      lines.push("ALLOC {lines.size + 1} {uptime} {1_000 + hours} 10000 1000 x")
-    }
+    if is_released { events.push(release(uptime, hours)) }
+    events.push(allocation(uptime, hours, site: "x"))
+    if has_leak { events.push(allocation(uptime, 1_000 + hours, 10_000, "x")) }
   }
 
-  send(edit state, cart, lines + ["TICK {lines.size + 1} {100 * hour}"])
-  state
+  planned_run(events, hours: 100)
 }
 
 test "a cache that's filled at startup is cycling, whether it releases or overwrites its entries" {
@@ -428,12 +430,12 @@ test "a leak that's warming when its run crashes is in the postmortem" {
 
 // The postmortem of a run of ten hours, in which each sample has an uptime, a size and a site.
 fn postmortem_of(samples: [(Int, Int, Str)]) -> List<Text> {
-  var state = State(), lines = List<Text>()
-  for i, (uptime, size, site) in samples {
-    lines.push("ALLOC {i + 1} {uptime} {i} {size} 1000 {site}")
+  var events = List<Planned>()
+  for address, (uptime, size, site) in samples {
+    events.push(allocation(uptime, address, size, site))
   }
 
-  send(edit state, cart, lines + ["TICK {lines.size + 1} {10 * hour}"])
+  var state = planned_run(events, hours: 10)
   send(edit state, Hello { ..cart, run: "r2" }, [])
   ask(state, "POSTMORTEM shop").map(line => fields(line, ["verdict", "growth_per_day", "site"]))
 }
