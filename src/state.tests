@@ -11,6 +11,8 @@ fn State.alive(self, hello: Hello) -> List<Text> {
   })
 }
 
+// ## Runs
+
 test "a run is resumed by its name, and another name is a restart" {
   var state = State()
   id = state.greet(web_1, now, hour).id
@@ -81,6 +83,36 @@ test "whatever its name and start time, a process gets its own run or none" (
   }
 }
 
+test "a restart ends that instance's objects, and nobody else's" {
+  var state = State()
+  others = [Hello { ..web_1, instance: "web-10" }, Hello { ..web_1, service: "mail" }]
+  send(edit state, web_1, ["ALLOC 1 10 a 8 1 x"])
+  for other in others { send(edit state, other, ["ALLOC 1 10 a 8 1 x"]) }
+
+  send(edit state, Hello { ..web_1, run: "second" }, ["ALLOC 1 5 b 16 1 x"])
+  expect state.alive(web_1) == ["16@5"]
+  for other in others { expect state.alive(other) == ["8@10"] }
+}
+
+test "a run that was replaced can't come back and end its successor" {
+  var state = State()
+  for run in ["first", "second", "third"] { _ = state.greet(Hello { ..web_1, run }, now, hour) }
+  expect state.greet(Hello { ..web_1, run: each("first", "second") }, now, hour) fails :ended
+}
+
+test "an instance's last 16 replaced runs are refused, and no earlier one" {
+  var state = State()
+  for i in 0..=17 {
+    _ = state.greet(Hello { ..web_1, run: "run-{i}" }, now, hour)
+  }
+
+  for i in 1..=16 {
+    expect state.greet(Hello { ..web_1, run: "run-{i}" }, now, hour) fails :ended
+  }
+
+  expect state.greet(Hello { ..web_1, run: "run-0" }, now, hour).name == "run-0"
+}
+
 test "at the quota a new instance is refused, and a known one can still restart" {
   var state = State()
   for i in 0..max_instances {
@@ -90,6 +122,15 @@ test "at the quota a new instance is refused, and a known one can still restart"
   expect state.greet(Hello { ..web_1, instance: "extra" }, now, hour) fails :full
   expect state.greet(Hello { ..web_1, run: "second" }, now, hour).name == "second"
 }
+
+test "a run that speaks just before it would be ended for silence is spared" {
+  var state = State()
+  _ = state.greet(web_1, now + 1s, hour)
+  state.end_if_silent(web_1.key(), now, now + 1s, hour)
+  expect state.runs.has(web_1.key())
+}
+
+// ## Events
 
 test "a reused address is a new object, whether or not its release was seen" {
   var state = State()
@@ -180,17 +221,6 @@ test "an event that's sent again changes nothing" {
   expect state.alive(web_1) == ["8@30"]
 }
 
-test "a restart ends that instance's objects, and nobody else's" {
-  var state = State()
-  others = [Hello { ..web_1, instance: "web-10" }, Hello { ..web_1, service: "mail" }]
-  send(edit state, web_1, ["ALLOC 1 10 a 8 1 x"])
-  for other in others { send(edit state, other, ["ALLOC 1 10 a 8 1 x"]) }
-
-  send(edit state, Hello { ..web_1, run: "second" }, ["ALLOC 1 5 b 16 1 x"])
-  expect state.alive(web_1) == ["16@5"]
-  for other in others { expect state.alive(other) == ["8@10"] }
-}
-
 test "a run has a quota of sites" {
   var state = State()
   for i in 1..=10_000 { send(edit state, web_1, ["ALLOC {i} 0 a 8 1 site-{i}"]) }
@@ -199,24 +229,7 @@ test "a run has a quota of sites" {
   expect send(edit state, web_1, ["ALIVE 10002 0 a 0 8 1 extra"]) fails :full
 }
 
-test "a run that was replaced can't come back and end its successor" {
-  var state = State()
-  for run in ["first", "second", "third"] { _ = state.greet(Hello { ..web_1, run }, now, hour) }
-  expect state.greet(Hello { ..web_1, run: each("first", "second") }, now, hour) fails :ended
-}
-
-test "an instance's last 16 replaced runs are refused, and no earlier one" {
-  var state = State()
-  for i in 0..=17 {
-    _ = state.greet(Hello { ..web_1, run: "run-{i}" }, now, hour)
-  }
-
-  for i in 1..=16 {
-    expect state.greet(Hello { ..web_1, run: "run-{i}" }, now, hour) fails :ended
-  }
-
-  expect state.greet(Hello { ..web_1, run: "run-0" }, now, hour).name == "run-0"
-}
+// ## Sweeping
 
 test "sweeping removes a run that has more sites and releases than objects" {
   var state = State()
@@ -239,12 +252,7 @@ test "sweeping removes all of an ended run's rows, and no others" {
   expect state.heaps.released.size() == 0
 }
 
-test "a run that speaks just before it would be ended for silence is spared" {
-  var state = State()
-  _ = state.greet(web_1, now + 1s, hour)
-  state.end_if_silent(web_1.key(), now, now + 1s, hour)
-  expect state.runs.has(web_1.key())
-}
+// ## A plain model
 
 type Slot = Int where 0 <= it <= 2
 type Place = cart | cache
@@ -424,7 +432,7 @@ fn expect_same_in_every_order(start: [Step], steps: [Step], count: Size) {
 }
 
 // Drawn steps seldom make a whole recount.
-test "so does every order of a recount's first five steps" {
+test "every order of a recount's first five steps agrees with the model" {
   steps: List<Step> = [
     :begin_recount,
     :end_recount,
@@ -436,7 +444,7 @@ test "so does every order of a recount's first five steps" {
   expect_same_in_every_order([:allocate(0, 1, :cart), :allocate(1, 2, :cache)], steps, 5)
 }
 
-test "so does every order of four steps in a recount whose objects move" {
+test "every order of four steps in a recount whose objects move agrees with the model" {
   steps: List<Step> = [
     :end_recount,
     :lose_event,
