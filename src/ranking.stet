@@ -24,6 +24,7 @@ spec fn Summary.sums_up(self, found: [Finding]) -> Bool {
   found.all(each => Int(@verdict) <= Int(each.verdict))
     and found.all(each => each.verdict != @verdict or each.growth_per_day() <= @growth_per_day)
     and (@verdict is :clear or @agreeing > 0)
+    and @growth_per_day >= 0
     and (@growth_per_day == 0
       or found.any(each => each.verdict == @verdict and each.growth_per_day() == @growth_per_day))
     and @agreeing == found.count(each => each.verdict == @verdict)
@@ -229,13 +230,17 @@ fn suspect_sites(state: State, instances: [(InstanceKey, Run)], min_period: Peri
   sites
 }
 
-// **Ranking.** The most worrying verdict comes first, and then the fastest growth.
+// **Ranking.** The most worrying verdict comes first, then the fastest growth, then the most live
+// bytes, and then the site that's first in byte order.
+spec fn Summary.is_above(self, other: Summary) -> Bool {
+  if @verdict != other.verdict { return Int(@verdict) < Int(other.verdict) }
+  if @growth_per_day != other.growth_per_day { return @growth_per_day > other.growth_per_day }
+  if @live_bytes != other.live_bytes { return @live_bytes > other.live_bytes }
+  @site < other.site
+}
+
 spec fn is_ranked(summaries: [Summary]) -> Bool {
-  every at in 1..summaries.size {
-    (above, below) = (summaries[at - 1], summaries[at])
-    Int(above.verdict) < Int(below.verdict)
-      or (above.verdict == below.verdict and above.growth_per_day >= below.growth_per_day)
-  }
+  summaries.strictly_sorted((above, below) => above.is_above(below))
 }
 
 fn ranked(summaries: Map<Site, Summary>) -> List<Summary> {
@@ -247,4 +252,39 @@ fn ranked(summaries: Map<Site, Summary>) -> List<Summary> {
   summaries.values().sorted_by(each => {
     (Int(each.verdict), -each.growth_per_day, -each.live_bytes, each.site[..])
   })
+}
+
+// SUSPECTS has just the suspects' lines of SITES, in the same order, however many sites there are.
+pub proof fn suspects_agree_with_sites(state: State, service: Name, min_period: Period) {
+  require ranked_sites(state, service, min_period) returns _
+  require ranked_suspects(state, service, min_period) returns _
+
+  claim ranked_suspects(state, service, min_period)
+    == ranked_sites(state, service, min_period).filter(each => each.verdict is :leak | :uncertain)
+
+  (suspects, sites) =
+    (ranked_suspects(state, service, min_period), ranked_sites(state, service, min_period))
+  asked = runs_of(state, service)
+  prove every suspect in suspects {
+    every listed in sites {
+      if suspect.site == listed.site { identical(suspect, listed) }
+    }
+  } by {
+    summary_is_unique(suspect, listed, findings_on(state, asked, suspect.site, min_period))
+  }
+
+  prove every suspect in suspects { suspect.verdict.is_suspect and sites.has(suspect) }
+  prove every listed in sites {
+    if listed.verdict.is_suspect { suspects.has(listed) }
+  }
+
+  same_members_sorted(
+    suspects,
+    sites.filter(each => each.verdict is :leak | :uncertain),
+    (above, below) => above.is_above(below),
+  )
+}
+
+proof fn summary_is_unique(a: Summary, b: Summary, found: [Finding]) {
+  claim if a.site == b.site and a.sums_up(found) and b.sums_up(found) { identical(a, b) }
 }

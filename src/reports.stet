@@ -18,6 +18,11 @@ pub fn answer(state: State, query: Query, min_period: Period) -> List<Text> {
     result == ranked_suspects(state, name, min_period).map(summary => summary.line())
   }
 
+  // SITES lists every site, and `suspects_agree_with_sites` compares the two.
+  claim if succeeds and query is :sites(name) {
+    result == ranked_sites(state, name, min_period).map(summary => summary.line())
+  }
+
   // EVIDENCE and POSTMORTEM give the answers that are claimed below.
   claim if query is :evidence(name, place) and evidence(state, name, place, min_period) succeeds {
     succeeds and result == evidence(state, name, place, min_period)

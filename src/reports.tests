@@ -70,6 +70,21 @@ test "however many other sites there are, a suspect's line counts every instance
   ]
 }
 
+test "SUSPECTS has just the suspects' lines of SITES in the same order, with few sites or many" {
+  (others, heavier) = (each(0, 2_000), each("a", "b", "y", "z"))
+  var state = State()
+  send(edit state, web_1, hourly_leaks([("b", 1), ("c", 1), ("a", 1)]))
+  send(edit state, web_2, hourly_leaks([("z", 1), ("x", 1), ("y", 1)]) + ["TICK 32 {10 * hour}"])
+  send(edit state, Hello { ..web_1, instance: "web-3" }, List.filled_by(others + 1, i => {
+    "ALLOC {i + 1} 1 {i} 5 1 {if i == 0 { heavier } else { "{i}".pad_end(1_024, 'x') }}"
+  }))
+
+  expect has_few_sites(state, runs_of(state, "shop")) == (others == 0)
+  sites = ask(state, "SITES shop")
+  expect sites.size == 6 + others
+  expect ask(state, "SUSPECTS shop") == sites[..6]
+}
+
 test "the evidence covers each instance that has the site, whether or not it leaks there" {
   var state = State()
   send(edit state, web_1, hourly_leaks([("add to cart", 5)]))
