@@ -3,20 +3,23 @@
 import exec
 import /test/client { expect_report }
 import /test/loads
+import /test/runs { Run }
 
 const objects = 500_000
 
 fn main() {
   client.with_server([exec.EnvVar { name: "STET_MEMORY", value: "1G" }], port => {
-    if not loads.dense_run(port, "big w", objects) { panic("the first run was refused") }
-    whole = loads.fill(k => loads.aged_run(port, "s w{k}", objects))
+    big = Run { port, service: "big" }
+    big.send(loads.dense_leak(objects))
+    (aged, releases) = (loads.aged_objects(objects), loads.releases(objects))
+    whole = loads.fill(k => loads.worker(port, k).offer(aged))
     Log.line("{whole} runs are whole")
     if whole < 32 { panic("objects were refused too soon") }
-    loads.use_up(whole, k => loads.release_all(port, "s w{k}", objects))
+    loads.use_up(whole, k => loads.worker(port, k).offer(releases))
 
     leak =
       "verdict=leak growth_per_day=76800076800 instances=1/1 live=32000000000 uncertain=0 site=x"
     expect_report(port, "SUSPECTS big", 1, leak)
-    for run in ["big w", "s w0"] { loads.expect_restart(port, run) }
+    for run in [big, loads.worker(port, 0)] { run.restart() }
   })
 }

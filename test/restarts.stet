@@ -2,10 +2,10 @@
 // 50 at a time. Each has to leave its whole postmortem, and a short report has to be answered
 // afterward.
 import exec
-import net
 import tasks
-import ./client { exchange, expect_report, expect_start }
+import ./client { exchange, expect_report, expect_start, hour }
 import ./loads
+import ./runs { Run }
 
 // The store keeps the start that sites share just once, but a postmortem has each in full.
 table Shape   | sites: Size | folder: Literal {
@@ -23,11 +23,13 @@ fn Shape.site(self, number: Int) -> Text {
   }
 }
 
-fn restart(port: net.Port, shape: Shape, run: Str) {
-  loads.expect_restart(port, run)
+fn restart(run: Run, shape: Shape) {
+  run.restart()
   if shape is not :long_names { return }
-  hellos = List.filled_by(17, i => "HELLO {run} {"{i}".pad_end(255, 'n')} 0")
-  for reply in exchange(port, hellos.join("\n"), hellos.size) { expect_start(reply, "OK next=1") }
+  hellos = List.filled_by(17, i => Run { ..run, name: "{i}".pad_end(255, 'n') }.hello())
+  for reply in exchange(run.port, hellos.join("\n"), hellos.size) {
+    expect_start(reply, "OK next=1")
+  }
 }
 
 fn try_shape(shape: Shape) {
@@ -37,14 +39,15 @@ fn try_shape(shape: Shape) {
   ]
 
   client.with_server(variables, number: Int(shape), port => {
-    if not loads.dense_run(port, "big w", 50_000) { panic("the first run was refused") }
-    whole = loads.fill(k => {
-      k < 9_000 and loads.leaky_run(port, "s{k} w", shape.sites, 6, number => shape.site(number))
-    })
+    big = Run { port, service: "big" }
+    big.send(loads.dense_leak(50_000))
+    events = loads.leaks(shape.sites, hours: 6, number => shape.site(number))
+    whole =
+      loads.fill(k => k < 9_000 and Run { port, service: "s{k}" }.offer(events, until: 10 * hour))
 
-    _ = tasks.map_index(whole, max_tasks: 50, k => restart(port, shape, "s{k} w"))
+    _ = tasks.map_index(whole, max_tasks: 50, k => restart(Run { port, service: "s{k}" }, shape))
     expect_report(port, "SUSPECTS big", 1, "verdict=leak ")
-    loads.expect_restart(port, "big w")
+    big.restart()
     for k in 0..whole {
       expect_report(port, "POSTMORTEM s{k}", shape.sites, "instance=w verdict=leak ")
     }

@@ -3,16 +3,18 @@
 import exec
 import ./client { expect_report }
 import ./loads
+import ./runs { Run }
 
 const objects = 50_000
 
 fn main() {
   client.with_server([exec.EnvVar { name: "STET_MEMORY", value: "64M" }], port => {
-    if not loads.dense_run(port, "big w", objects) { panic("the first run was refused") }
+    big = Run { port, service: "big" }
+    big.send(loads.dense_leak(objects))
     loads.use_all_room(port, objects)
     expect_report(port, "SUSPECTS big", 1, "verdict=leak ")
     expect_report(port, "EVIDENCE big x", 1, "instance=w verdict=leak ")
-    for run in ["big w", "s w0", "s w1"] { loads.expect_restart(port, run) }
+    for run in [big, loads.worker(port, 0), loads.worker(port, 1)] { run.restart() }
     expect_report(port, "POSTMORTEM big", 1, "instance=w verdict=leak ")
   })
 }
