@@ -1,14 +1,13 @@
 // Fills 1 GB with dense runs, and then scatters their objects. Run it as slow/quotas.stet says.
-import exec
 import /test/client { exchange, expect_report }
 import /test/loads
 
 const objects = 500_000
 
 fn main() {
-  client.with_server([exec.EnvVar { name: "STET_MEMORY", value: "1G" }], port => {
+  client.with_server([client.memory_limit("1G")], port => {
     (leak, moves) = (loads.dense_leak(objects), loads.scattering(objects))
-    whole = loads.fill(k => loads.worker(port, k).offer(leak))
+    whole = loads.count_accepted(k => loads.worker(port, k).offer(leak))
     Log.line("{whole} runs are whole")
     if whole < 36 { panic("objects were refused too soon") }
     loads.use_up(whole, k => loads.worker(port, k).offer(moves))

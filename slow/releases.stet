@@ -1,6 +1,5 @@
 // Fills 1 GB with objects of many sites and ages, and then releases them. Run it as
 // slow/quotas.stet says.
-import exec
 import /test/client { expect_report }
 import /test/loads
 import /test/runs { Run }
@@ -8,11 +7,11 @@ import /test/runs { Run }
 const objects = 500_000
 
 fn main() {
-  client.with_server([exec.EnvVar { name: "STET_MEMORY", value: "1G" }], port => {
+  client.with_server([client.memory_limit("1G")], port => {
     big = Run { port, service: "big" }
     big.send(loads.dense_leak(objects))
     (aged, releases) = (loads.aged_objects(objects), loads.releases(objects))
-    whole = loads.fill(k => loads.worker(port, k).offer(aged))
+    whole = loads.count_accepted(k => loads.worker(port, k).offer(aged))
     Log.line("{whole} runs are whole")
     if whole < 32 { panic("objects were refused too soon") }
     loads.use_up(whole, k => loads.worker(port, k).offer(releases))

@@ -1,8 +1,7 @@
 // As test/room.stet, but at 512 MB, and with the run that's the costliest to judge: it's at both
 // quotas, and each site has released at every age. Run it as slow/quotas.stet says.
-import exec
-import /test/client { expect_report, long_site }
-import /test/loads
+import /test/client { expect_report }
+import /test/loads { long_site }
 import /test/runs { Event, Run, release }
 
 const objects = 500_000
@@ -39,11 +38,11 @@ fn offer_costliest_run(run: Run) -> Bool {
     age += age / 17
   }
 
-  run.offer(List.filled_by(objects, i => survivor(i + 1)))
+  run.offer(loads.series(objects, survivor))
 }
 
 fn main() {
-  client.with_server([exec.EnvVar { name: "STET_MEMORY", value: "512M" }], port => {
+  client.with_server([client.memory_limit("512M")], port => {
     big = Run { port, service: "big" }
     if not offer_costliest_run(big) { panic("the first run was refused") }
     loads.use_all_room(port, objects)

@@ -2,12 +2,14 @@
 import exec
 import net
 import settings
-import tasks
 import server/listener
 
 pub const hour = 3_600_000
-pub const uptime = 100 * hour  // Where `send_run` leaves a run.
 pub const down = "ERR down try again later"
+
+pub fn memory_limit(size: Setting) -> exec.EnvVar {
+  exec.EnvVar { name: "STET_MEMORY", value: size }
+}
 
 // Servers that run at the same time each need their own `number`, from 0.
 pub fn with_server<E>(
@@ -61,31 +63,4 @@ pub fn expect_report(port: net.Port, query: Str, count: Size, start: Str) {
   lines = exchange(port, query, count + 1)
   if lines[0] != "OK {count}" { panic("wrong number of lines") }
   for line in lines[1..] { expect_start(line, start) }
-}
-
-pub fn long_site(number: Int) -> Text { "{number}".pad_end(1_024, 'x') }
-
-// Sends a run's first events, each made from its number, and returns the reply to a last TICK.
-pub fn send_run(port: net.Port, service: Str, count: Size, event: fn(Int) -> Text) -> Text {
-  events = List.filled_by(count, i => event(i + 1)).join("\n")
-  exchange(port, "HELLO {service} web first 0\n{events}\nTICK {count + 1} {uptime}", 2)[1]
-}
-
-// Each round adds about 8 MB.
-pub fn fill_memory(port: net.Port, min_rounds: Int) {
-  for round in 0..100 {
-    replies = tasks.map_index(16, i => {
-      send_run(port, "filler-{round}-{i}", 500, n => "ALLOC {n} 1 {n} 1 1 {long_site(n)}")
-    })
-
-    if replies.any(reply => reply.starts_with("ERR down")) {
-      if round < min_rounds {
-        panic("events were refused while there was plenty of memory")
-      }
-
-      return
-    }
-  }
-
-  panic("memory never filled up")
 }

@@ -1,16 +1,24 @@
 // The events of large runs, and ways to fill the built server's memory with them.
 import net
+import tasks
 import ./client { down, exchange, expect_start, hour }
 import ./runs { Event, Run, allocation, move, release }
 
 // ## Events
 
-// Makes an event for each object, from its number. Those count from 1.
-fn for_each(objects: Size, event: fn(Int) -> Event) -> List<Event> {
-  List.filled_by(objects, i => event(i + 1))
+// Makes each event from its place among them, which counts from 1.
+pub fn series(count: Size, event: fn(Int) -> Event) -> List<Event> {
+  List.filled_by(count, i => event(i + 1))
 }
 
 fn address(object: Int) -> Int { 0x7f0000000000 + 64 * object }
+
+pub fn long_site(number: Int) -> Text { "{number}".pad_end(1_024, 'x') }
+
+// The site x allocates them all in hour 1, at the addresses from 1 on.
+pub fn burst(objects: Size) -> List<Event> {
+  series(objects, i => allocation(hour, i, 64, 1_000, "x"))
+}
 
 // Each site leaves an object an hour, from hour 1 on. Six make a leak, if the run lasts ten hours.
 pub fn leaks(
@@ -20,26 +28,26 @@ pub fn leaks(
   weight: Int = 1_000,
   site: fn(Int) -> Text,
 ) -> List<Event> {
-  for_each(hours * sites, i => {
+  series(hours * sites, i => {
     allocation(i.ceil_div(sites) * hour, address(i), size, weight, site((i - 1) % sites))
   })
 }
 
 // The site x leaks for ten hours, at addresses that are side by side.
 pub fn dense_leak(objects: Size) -> List<Event> {
-  for_each(objects, i => allocation(10 * hour * i / objects, address(i), 64, 1_000, "x"))
+  series(objects, i => allocation(10 * hour * i / objects, address(i), 64, 1_000, "x"))
 }
 
 // Moves those objects apart. An odd multiplier gives each an address of its own.
 pub fn scattering(objects: Size) -> List<Event> {
-  for_each(objects, i => {
+  series(objects, i => {
     move(10 * hour, address(i), 0x7e0000000000 + 64 * (i * 10_617_743_077 % (1 << 34)))
   })
 }
 
 // Each site gets 50 objects, which will all have different rounded ages at hour 100.
 pub fn aged_objects(objects: Size) -> List<Event> {
-  for_each(objects, i => {
+  series(objects, i => {
     born = F64(100 * hour) * (1.0 - F64(0.0005).pow(F64(i) / F64(objects)))
     uptime = born.floor().to_int() else panic("it's finite")
     allocation(uptime, address(i), 64, 1_000, "s{i % (objects / 50)}")
@@ -48,17 +56,31 @@ pub fn aged_objects(objects: Size) -> List<Event> {
 
 // Releases those objects at hour 100.
 pub fn releases(objects: Size) -> List<Event> {
-  for_each(objects, i => release(100 * hour, address(i)))
+  series(objects, i => release(100 * hour, address(i)))
 }
 
 // ## Filling memory
 
-// Offers runs until one is refused, and returns how many are whole.
-pub fn fill<E>(offer_run: fn(Int) -> Bool fails E) -> Size {
-  var whole = 0
-  while offer_run(whole) { whole += 1 }
+// Sends small runs until new objects are refused. Each round adds about 8 MB.
+pub fn fill_memory(port: net.Port, min_rounds: Int) {
+  events = series(500, i => allocation(1, i, 1, 1, long_site(i)))
+  rounds = count_accepted(round => {
+    if round == 100 { panic("memory never filled up") }
+    answers = tasks.map_index(16, i => Run { port, service: "filler-{round}-{i}" }.offer(events))
+    not answers.has(false)
+  })
 
-  whole
+  if rounds < min_rounds {
+    panic("events were refused while there was plenty of memory")
+  }
+}
+
+// Makes offers until one is refused, and returns how many came before it.
+pub fn count_accepted<E>(offer: fn(Int) -> Bool fails E) -> Size {
+  var accepted = 0
+  while offer(accepted) { accepted += 1 }
+
+  accepted
 }
 
 // Offers more events for each whole run. Only the first run's have to be accepted.
@@ -73,7 +95,7 @@ pub fn worker(port: net.Port, k: Int) -> Run { Run { port, service: "s", instanc
 // Takes memory in each way that a client can, for as long as the server allows.
 pub fn use_all_room(port: net.Port, objects: Size) {
   beginnings = [dense_leak(objects), aged_objects(objects)]
-  whole = fill(k => worker(port, k).offer(beginnings[k % 2]))
+  whole = count_accepted(k => worker(port, k).offer(beginnings[k % 2]))
   sequels = [scattering(objects), releases(objects)]
   use_up(whole, k => worker(port, k).offer(sequels[k % 2]))
 

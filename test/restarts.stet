@@ -33,17 +33,15 @@ fn restart(run: Run, shape: Shape) {
 }
 
 fn try_shape(shape: Shape) {
-  variables = [
-    exec.EnvVar { name: "STET_MEMORY", value: "64M" },
-    exec.EnvVar { name: "DATA", value: "{shape.folder}" },
-  ]
+  variables = [client.memory_limit("64M"), exec.EnvVar { name: "DATA", value: "{shape.folder}" }]
 
   client.with_server(variables, number: Int(shape), port => {
     big = Run { port, service: "big" }
     big.send(loads.dense_leak(50_000))
     events = loads.leaks(shape.sites, hours: 6, number => shape.site(number))
-    whole =
-      loads.fill(k => k < 9_000 and Run { port, service: "s{k}" }.offer(events, until: 10 * hour))
+    whole = loads.count_accepted(
+      k => k < 9_000 and Run { port, service: "s{k}" }.offer(events, until: 10 * hour)
+    )
 
     _ = tasks.map_index(whole, max_tasks: 50, k => restart(Run { port, service: "s{k}" }, shape))
     expect_report(port, "SUSPECTS big", 1, "verdict=leak ")

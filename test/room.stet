@@ -1,6 +1,5 @@
 // Fills a small server, and then sends it everything else that takes memory, until that's refused
 // too. It still has to report on each kind of run, and restart it.
-import exec
 import ./client { expect_report }
 import ./loads
 import ./runs { Run }
@@ -8,7 +7,7 @@ import ./runs { Run }
 const objects = 50_000
 
 fn main() {
-  client.with_server([exec.EnvVar { name: "STET_MEMORY", value: "64M" }], port => {
+  client.with_server([client.memory_limit("64M")], port => {
     big = Run { port, service: "big" }
     big.send(loads.dense_leak(objects))
     loads.use_all_room(port, objects)

@@ -1,6 +1,6 @@
 // Lets a script play an instance, and send the events of its run.
 import net
-import ./client { down, exchange, expect_start }
+import ./client { down, exchange, expect_report, expect_start }
 
 // A server that refuses a line stops reading, so no more than this is sent while it might.
 const max_offered_bytes = 1 << 20
@@ -70,7 +70,23 @@ pub fn Run.offer(self, events: [Event], until: Int? = none) -> Bool {
   true
 }
 
+// Sends lines that have their own numbers, and checks the first reply to them.
+pub fn Run.expect_reply(self, lines: Str, start: Str) {
+  expect_start(exchange(@port, "{@hello()}\n{lines}", 2)[1], start)
+}
+
 pub fn Run.restart(self) {
   successor = Run { ..self, name: "next" }
   if exchange(@port, successor.hello(), 1) != ["OK next=1"] { panic("a restart was refused") }
+}
+
+// Expects every report on a run that's alone in its service, and then a restart and a postmortem.
+// It has so many sites, which all leak, and `site` is one of them.
+pub fn Run.expect_reports_and_restart(self, sites: Size, site: Str) {
+  evidence = "instance={@instance} verdict=leak "
+  expect_report(@port, "SUSPECTS {@service}", sites, "verdict=leak ")
+  expect_report(@port, "SITES {@service}", sites, "verdict=leak ")
+  expect_report(@port, "EVIDENCE {@service} {site}", 1, evidence)
+  @restart()
+  expect_report(@port, "POSTMORTEM {@service}", sites, evidence)
 }
