@@ -1,5 +1,5 @@
-// As test/room.stet, but at 512 MB, and with the run that's the costliest to judge: it's at both
-// quotas, and each site has released at every age. Run it as slow/quotas.stet says.
+// As test/last_resort.stet, but at 512 MB, and with the run that's the costliest to judge: it's at
+// both quotas, and each site has released at every age. Run it as slow/quotas.stet says.
 import /test/client { expect_report }
 import /test/loads { long_site }
 import /test/runs { Event, Run, release }
