@@ -5,9 +5,10 @@ import server/rules
 import ./attempts { Attempts }
 import ./events { Action, Event }
 import ./heaps { Census }
+import ./hellos { Hello }
 import ./rejection { Rejection }
 import ./room { Growth }
-import ./runs { Hello, InstanceKey, Run }
+import ./runs { InstanceKey, Run }
 import ./state { database }
 import ./units { Period }
 
@@ -16,10 +17,9 @@ const max_batch_size = 2_000
 pub type Feed { key: InstanceKey, pub readonly saved: Run, pending: List<Event> = [] }
 
 pub fn Feed.open(hello: Hello, min_period: Period) -> Feed {
-  known = database.state().runs.get(hello.key())
-  saved = match known {
-    some(run) if run.is_ended_by(hello) => room.end_run(run, () => greet(hello, min_period))
-    none if not room.make_room_for(:other) => refuse_for_memory()
+  saved = match database.state().effect_of(hello) {
+    :restart(run) => room.end_run(run, () => greet(hello, min_period))
+    :begin if not room.make_room_for(:other) => refuse_for_memory()
     else => greet(hello, min_period)
   } catch e {
     note_attempt(hello)
@@ -31,8 +31,9 @@ pub fn Feed.open(hello: Hello, min_period: Period) -> Feed {
 
 fn greet(hello: Hello, min_period: Period) -> Run {
   database.change(rules.no_caller(), (state, tx) => {
-    // A restart frees memory, so it has to get through when that's short.
-    if state.runs.has(hello.key()) { tx.allow_when_full() }
+    // An instance that has a run gets through when the store is full. It has to resume that run to
+    // recount it, and a recount or a restart is what frees memory.
+    if state.effect_of(hello) is not :begin { tx.allow_when_full() }
     state.greet(hello, tx.now, min_period)
   })
 }
@@ -77,10 +78,11 @@ pub fn Feed.census(self) -> (Run, Census) {
   (run, snapshot.heaps.census(run))
 }
 
-// An older process says nothing of whether the current one is alive.
+// A refused HELLO says nothing of whether the current run's process is alive.
 fn note_attempt(hello: Hello) {
-  if database.state().runs.get(hello.key()) is some(run) and not run.supersedes(hello) {
-    Attempts.note(run.id)
+  match database.state().effect_of(hello) {
+    :resume(run) | :join(run) | :restart(run) => Attempts.note(run.id)
+    :begin | :refuse => {}
   }
 }
 

@@ -1,7 +1,7 @@
 // Lets a test speak the protocol to a plain State.
+import ./hellos { Hello }
 import ./protocol
 import ./reports
-import ./runs { Hello }
 import ./state { State }
 
 pub const hour = 3_600_000

@@ -1,7 +1,7 @@
 // Parses the lines that clients send. README.md describes them.
 import ./events { Action, Event }
+import ./hellos { Hello }
 import ./rejection { Rejection }
-import ./runs { Hello }
 import ./units { Bytes, Millis, Name, Sequence, Site, StartTime }
 
 pub type Query =

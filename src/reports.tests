@@ -1,6 +1,6 @@
 import random
+import ./hellos { Hello }
 import ./helpers { ask, fields, hour, hourly_leaks, send, web_1, web_2 }
-import ./runs { Hello }
 
 // ## Planning a run
 

@@ -8,20 +8,8 @@ const max_earlier_names = 16
 // The collector's own number for a run. No two runs ever share one.
 pub type RunId = Int
 
-// How a process introduces itself. Each time it starts, it has a new `run` name or a later
-// `started`.
-pub data Hello {
-  service: Name,
-  instance: Name,
-  run: Name,
-  startup: Millis,
-  started: StartTime? = none,
-}
-
 // A service's name, and that of one of its instances.
 pub type InstanceKey = (Name, Name)
-
-pub fn Hello.key(self) -> InstanceKey { (@service, @instance) }
 
 pub data Run {
   id: RunId,
@@ -40,29 +28,11 @@ pub data Run {
   ended_before: Int = 0,
 } where 0 <= last_lost <= last_sequence and 0 <= ended_before <= last_recount <= last_sequence
 
-// The names that the instance's next run has to refuse.
-pub fn Run.used_names(self) -> List<Name> {
+// The `earlier_names` of the run that replaces this one. A name is there once for each run that had
+// it, and may be the new run's own.
+pub fn Run.names_for_successor(self) -> List<Name> {
   names = @earlier_names + [@name]
   names.last_items(max_earlier_names)
-}
-
-pub fn Run.started_after(self, hello: Hello) -> Bool {
-  @started is some(own) and hello.started is some(other) and own > other
-}
-
-fn Run.started_before(self, hello: Hello) -> Bool {
-  @started is some(own) and hello.started is some(other) and own < other
-}
-
-// Whether `hello` is from an older process, which mustn't end or join the run that has replaced it.
-pub fn Run.supersedes(self, hello: Hello) -> Bool {
-  (was_replaced, is_older) = (@earlier_names.has(hello.run), @started_after(hello))
-  if hello.run == @name { was_replaced and is_older } else { was_replaced or is_older }
-}
-
-// Whether `hello` is from the process that comes next.
-pub fn Run.is_ended_by(self, hello: Hello) -> Bool {
-  not @supersedes(hello) and (hello.run != @name or @started_before(hello))
 }
 
 pub fn Run.next_sequence(self) -> Int { @last_sequence + 1 }

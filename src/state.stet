@@ -5,9 +5,10 @@ import ./archives { Archive, PostmortemKey }
 import ./debts { Debts }
 import ./events { Event }
 import ./heaps { Heaps }
+import ./hellos { Effect, Hello }
 import ./postmortems { JudgedSite, Postmortem }
 import ./rejection { Rejection }
-import ./runs { Hello, InstanceKey, Run, RunId }
+import ./runs { InstanceKey, Run, RunId }
 import ./units { Name, Period, StartTime }
 
 const max_instances = 10_000
@@ -111,8 +112,9 @@ pub proof fn new_state_is_valid() { claim State.new().is_valid() }
 
 // ## Runs
 
-// Resumes the instance's run if `hello` names it. Any other name or a later start time ends that
-// run, and begins a new one, unless it's from an older process.
+pub fn State.effect_of(self, hello: Hello) -> Effect { hello.effect_on(@runs.get(hello.key())) }
+
+// Gives a HELLO its effect, and returns the run that its events belong to.
 pub fn State.greet(edit self, hello: Hello, now: Moment, min_period: Period) -> Run {
   spec is_older = is_earlier(hello.started, (old @runs).row(hello.key())?.started)
   spec is_newer = is_earlier((old @runs).row(hello.key())?.started, hello.started)
@@ -164,21 +166,23 @@ pub fn State.greet(edit self, hello: Hello, now: Moment, min_period: Period) -> 
   claim identical(@postmortems, old @postmortems)
     or (succeeds and (old @runs).row(hello.key()) is not none and is_other)
 
-  known = @runs.get(hello.key()) else {
-    if @runs.size() >= max_instances { fail Rejection.full }
-    return @begin_run(hello, now, [])
+  match take @effect_of(hello) {
+    :begin => {
+      if @runs.size() >= max_instances { fail Rejection.full }
+      @begin_run(hello, now, [])
+    }
+    :resume(run) => {
+      resumed = Run { ..run, startup: hello.startup, heard_at: now }
+      @runs.put(hello.key(), resumed)
+      resumed
+    }
+    :join(run) => run
+    :restart(run) => {
+      @end_run(hello.key(), run, now, min_period)
+      @begin_run(hello, now, run.names_for_successor())
+    }
+    :refuse => fail Rejection.ended
   }
-
-  if known.supersedes(hello) { fail Rejection.ended }
-  if not known.is_ended_by(hello) {
-    if known.started_after(hello) { return known }
-    resumed = Run { ..known, startup: hello.startup, heard_at: now }
-    @runs.put(hello.key(), resumed)
-    return resumed
-  }
-
-  @end_run(hello.key(), known, now, min_period)
-  @begin_run(hello, now, known.used_names())
 }
 
 fn State.begin_run(edit self, hello: Hello, now: Moment, take earlier_names: List<Name>) -> Run {

@@ -4,8 +4,8 @@ import server/saved_state
 import server/store
 import ./archives { PostmortemKey }
 import ./findings { Finding, History }
+import ./hellos { Hello }
 import ./helpers { ask, hour, hourly_leaks, send, web_1, web_2 }
-import ./runs { Hello }
 
 with Fs, Disk, FileInfo, FileControl = FakeDisk.new()
 
