@@ -3,7 +3,9 @@
 import server/store
 import ./events { Event }
 import ./heaps { Heaps }
+import ./postmortems { max_other_sites }
 import ./runs { InstanceKey, Run, RunId }
+import ./trends { min_occupied_periods }
 import ./units { Site }
 
 // These were measured, and test/restarts.stet fails if they're far out.
@@ -46,15 +48,18 @@ pub fn update(edit debts: Debts, heaps: Heaps, key: InstanceKey, run: Run, batch
     }
   }
 
-  // Time alone can make a suspect of any site that has six objects, and five others are kept.
-  lines = min(min(sites, objects), objects / 6 + 5)
+  // Time alone can make a suspect of any site that has an object for each period that a leak needs.
+  lines = min(min(sites, objects), objects / min_occupied_periods + max_other_sites)
   names = ([key.0, key.1, run.name] + run.earlier_names).sum(name => name.size + bytes_per_name)
-  taken = if lines == 0 { 0 } else { lines * (bytes_per_line + shared_bytes * 9 / 8) + names }
+  taken = if lines == 0 { 0 } else { lines * (bytes_per_line + allocated(shared_bytes)) + names }
   given_back = objects * min_bytes_per_object + sites * min_bytes_per_site
 
   debt = Debt { bytes: max(taken - given_back, 0), sites, shared_bytes }
   if debt != before { debts.put(run.id, debt) }
 }
+
+// The memory for a text is rounded up by as much as a quarter, so by an eighth on average.
+fn allocated(text_bytes: Int) -> Int { text_bytes * 9 / 8 }
 
 // No site shares more with this one than its neighbors do.
 fn longest_shared_start(heaps: Heaps, run: RunId, site: Site) -> Size {

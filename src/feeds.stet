@@ -57,9 +57,7 @@ pub fn Feed.save(edit self) {
   if @pending.is_empty() { return }
   (saved, rejection) = database.change(rules.no_caller(), (state, tx) => {
     if @pending.all(event => event.bounds_recount()) { tx.allow_when_full() }
-    outcome = state.record(@key, @saved.id, @pending, tx.now)
-    state.update_debt(@key, @pending)
-    outcome
+    state.record(@key, @saved.id, @pending, tx.now)
   }) catch error.Error(failure) {
     Attempts.note(@saved.id)
     fail failure

@@ -6,7 +6,7 @@ import ./runs { Run }
 import ./units { Name, Site }
 import ./criteria
 
-const max_other_sites = 5
+pub const max_other_sites = 5
 
 pub data JudgedSite { site: Site, finding: Finding }
 pub data Postmortem { instance: Name, run: Run, sites: List<JudgedSite> }

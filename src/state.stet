@@ -418,6 +418,7 @@ pub fn State.record(
 
   run.heard_at = now
   @runs.put(key, run)
+  debts.update(edit @debts, @heaps, key, run, batch)
   (run, rejection)
 }
 
@@ -446,11 +447,6 @@ pub fn State.owed_bytes(self) -> Int {
   debts.total(@debts) + @runs.size() * debts.max_bytes_per_instance
 }
 
-// Call this in any change to a run's objects or sites, with the events that made it.
-pub fn State.update_debt(edit self, key: InstanceKey, batch: [Event]) {
-  if @runs.get(key) is some(run) { debts.update(edit @debts, @heaps, key, run, batch) }
-}
-
 // ## Sweeping
 
 pub fn State.has_ended_objects(self) -> Bool { @unswept.size() > 0 }
@@ -465,7 +461,7 @@ pub fn State.remove_some_unlisted(edit self, key: InstanceKey) -> Bool {
   var run = @runs.get(key) else return false
   may_have_more = @heaps.remove_some_unlisted(edit run)
   @runs.put(key, run)
-  @update_debt(key, [])
+  debts.update(edit @debts, @heaps, key, run, [])
   may_have_more
 }
 

@@ -1,6 +1,5 @@
 import ./helpers { ask, fields, hour, hourly_leaks, now, send, web_1, web_2 }
 import ./findings
-import ./protocol
 
 // Each live object of an instance as BYTES@BORN, in order of address, with a ? if it's uncertain.
 fn State.alive(self, hello: Hello) -> List<Text> {
@@ -460,28 +459,18 @@ test "every order of four steps in a recount whose objects move agrees with the 
 
 // ## Debts
 
-fn send_and_count(edit state: State, lines: [Text]) {
-  send(edit state, web_1, lines)
-  state.update_debt(
-    web_1.key(),
-    lines.filter_map(line => {
-      if protocol.parse(line) is :event(event) { event } else { none }
-    }),
-  )
-}
-
 test "a run owes for the start that its sites share, until its objects or the run are gone" {
   (start, ending) = (each("", "x".repeat(1_000)), each("release", "recount", "restart"))
   var state = State()
   for i in 0..600 {
-    send_and_count(edit state, ["ALLOC {i + 1} 1 {i} 1 1 {start}{i % 100}"])
+    send(edit state, web_1, ["ALLOC {i + 1} 1 {i} 1 1 {start}{i % 100}"])
   }
 
   expect 100 * start.size < debts.total(state.debts) < 100 * (start.size * 5 / 4 + 200)
   match ending {
-    "release" => send_and_count(edit state, List.filled_by(600, i => "FREE {i + 601} 1 {i}"))
+    "release" => send(edit state, web_1, List.filled_by(600, i => "FREE {i + 601} 1 {i}"))
     "recount" => {
-      send_and_count(edit state, ["RECOUNT 601 1", "RECOUNTED 602 1"])
+      send(edit state, web_1, ["RECOUNT 601 1", "RECOUNTED 602 1"])
       _ = state.remove_some_unlisted(web_1.key())
     }
     else => _ = state.greet(Hello { ..web_1, run: "second" }, now, hour)
@@ -492,7 +481,7 @@ test "a run owes for the start that its sites share, until its objects or the ru
 
 test "a run that holds more than its postmortem could owes nothing" {
   var state = State()
-  send_and_count(edit state, List.filled_by(2_000, i => "ALLOC {i + 1} 1 {i} 1 1 cart.c:{i % 100}"))
+  send(edit state, web_1, List.filled_by(2_000, i => "ALLOC {i + 1} 1 {i} 1 1 cart.c:{i % 100}"))
   expect debts.total(state.debts) == 0
 }
 

@@ -7,7 +7,7 @@ import ./units { Bytes, Millis, Period }
 const period_count = 8
 
 // Two periods may be empty, since traffic pauses and samples are sparse.
-const min_occupied_periods = 6
+pub const min_occupied_periods = 6
 
 pub data Survivor { born: Millis, bytes: Bytes, is_uncertain: Bool = false }
 
