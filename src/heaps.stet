@@ -26,7 +26,7 @@ pub data Object { site: SiteId, bytes: Bytes, born: Millis, sequence: Sequence }
 pub data Census { objects: Int, uncertain: Int }
 
 pub type Heaps {
-  // This includes the objects that a recount has ended, until they're removed.
+  // This includes unlisted objects, which a recount left out, until they're removed.
   pub readonly objects: store.Table<(RunId, u64), Object> = store.Table(),
   pub readonly sites: store.Table<(RunId, Site), SiteId> = store.Table(),
   // The bytes that each site has released, by their rounded age.
@@ -40,7 +40,7 @@ pub fn Heaps.new() -> Heaps { Heaps {} }
 // The object that's alive at an address. Claims go by this, and not by the rows.
 pub spec fn Heaps.object_at(self, run: Run, address: u64) -> Object? {
   object = try @objects.row((run.id, address))
-  if object.sequence >= run.ended_before { object } else { none }
+  if object.sequence >= run.unlisted_before { object } else { none }
 }
 
 // Whether a run has the same rows in both.
@@ -179,7 +179,7 @@ pub fn Heaps.record(edit self, edit run: Run, event: Event) {
     == if succeeds and follows_gap { event.sequence - 1 } else { old run.last_lost }
   claim if (old self).numbers_objects(old run) { @numbers_objects(run) }
 
-  // Taking the room of what it ended never takes a run over its quota.
+  // Taking the room of unlisted objects never takes a run over its quota.
   claim @objects.count_in(:under(run.id)) <= max((old @objects).count_in(:under(run.id)), 500_000)
 
   // **Moves.** What was at `from` is at `to`, just as it was, and if nothing was then nothing is.
@@ -272,22 +272,22 @@ pub fn Heaps.has_room_for(self, run: Run, action: Action) -> Bool {
 
 pub fn Heaps.census(self, run: Run) -> Census {
   claim result.objects
-    == @objects_of(run.id).count(((_, object)) => object.sequence >= run.ended_before)
+    == @objects_of(run.id).count(((_, object)) => object.sequence >= run.unlisted_before)
   claim result.uncertain == @objects_of(run.id)
-    .count(((_, object)) => run.ended_before <= object.sequence < run.last_lost)
+    .count(((_, object)) => run.unlisted_before <= object.sequence < run.last_lost)
 
   var objects = 0, uncertain = 0
   spec var seen: List<ObjectRow> = []
   for row in @objects.all().under(run.id) {
     invariant walks.is_partway(@objects_of(run.id), seen, _rest.rows_left())
-    invariant objects == seen.count(((_, object)) => object.sequence >= run.ended_before)
+    invariant objects == seen.count(((_, object)) => object.sequence >= run.unlisted_before)
     invariant uncertain
-      == seen.count(((_, object)) => run.ended_before <= object.sequence < run.last_lost)
+      == seen.count(((_, object)) => run.unlisted_before <= object.sequence < run.last_lost)
 
     spec seen += [(row.key(), row.value())]
     prove @objects_of(run.id).has((row.key(), row.value()))
     sequence = row.value().sequence
-    if run.has_ended(sequence) { continue }
+    if run.is_unlisted(sequence) { continue }
     objects += 1
     if run.is_uncertain(sequence) { uncertain += 1 }
   }
@@ -298,7 +298,7 @@ pub fn Heaps.census(self, run: Run) -> Census {
 
 fn Heaps.live_object(self, run: Run, address: u64) -> Object? {
   object = try @objects.get((run.id, address))
-  if run.has_ended(object.sequence) { none } else { object }
+  if run.is_unlisted(object.sequence) { none } else { object }
 }
 
 fn Heaps.allocate(edit self, edit run: Run, address: u64, object: Object) {
@@ -326,8 +326,8 @@ fn Heaps.note_reuse(edit self, run: Run, address: u64) {
 }
 
 fn Heaps.place(edit self, edit run: Run, address: u64, object: Object) {
-  // What a recount has ended is out of the quota at once, so its rows can't wait for the sweeper.
-  if run.ended_before > 0 and @objects.count_under(run.id) >= max_objects_per_run {
+  // Unlisted objects are out of the quota at once, so their rows can't wait for the sweeper.
+  if run.unlisted_before > 0 and @objects.count_under(run.id) >= max_objects_per_run {
     _ = @remove_some_unlisted(edit run)
   }
 
@@ -364,7 +364,7 @@ fn rounded_age(age: Millis) -> Millis {
   age - age % step
 }
 
-// Whether an address still has the row of an object that a recount has ended.
+// Whether an address still has the row of an unlisted object.
 spec fn Heaps.is_unlisted(self, run: Run, address: u64) -> Bool {
   @objects.row((run.id, address)) is not none and @object_at(run, address) is none
 }
@@ -379,7 +379,7 @@ fn Heaps.some_unlisted(self, run: Run) -> List<u64> {
   }
 
   var addresses = List<u64>()
-  if run.ended_before == 0 { return addresses }
+  if run.unlisted_before == 0 { return addresses }
   for row in @objects.all().under(run.id) {
     invariant every address: u64 {
       if @is_unlisted(run, address) and _rest.rows_left().get((run.id, address)) is none {
@@ -387,7 +387,7 @@ fn Heaps.some_unlisted(self, run: Run) -> List<u64> {
       }
     }
 
-    if run.has_ended(row.value().sequence) { addresses.push(row.key().1) }
+    if run.is_unlisted(row.value().sequence) { addresses.push(row.key().1) }
     if addresses.size == rows_per_removal { break }
   }
 
@@ -397,7 +397,7 @@ fn Heaps.some_unlisted(self, run: Run) -> List<u64> {
 // Removes a batch of them, and returns whether there may be more.
 pub fn Heaps.remove_some_unlisted(edit self, edit run: Run) -> Bool {
   claim @looks_unchanged(run, old self, old run)
-  claim run == Run { ..old run, ended_before: run.ended_before }
+  claim run == Run { ..old run, unlisted_before: run.unlisted_before }
   claim identical(@sites, old @sites) and identical(@released, old @released)
   claim every key: (RunId, u64) {
     @objects.row(key) == (old @objects).row(key) or (key.0 == run.id and @objects.row(key) is none)
@@ -418,12 +418,12 @@ pub fn Heaps.remove_some_unlisted(edit self, edit run: Run) -> Bool {
   }
 
   if addresses.size == rows_per_removal { return true }
-  run.ended_before = 0
+  run.unlisted_before = 0
   false
 }
 
 // Removes a batch of an ended run's rows, and returns whether it may have more.
-pub fn Heaps.remove_some(edit self, run: RunId) -> Bool {
+pub fn Heaps.remove_some_of_ended_run(edit self, run: RunId) -> Bool {
   claim every other: RunId { other == run or @agrees_on(old self, other) }
   claim every other: RunId {
     if other != run and (old self).numbers_sites(other) { @numbers_sites(other) }

@@ -24,7 +24,7 @@ spec fn Heaps.releases_of(self, run: RunId, site: SiteId) -> [ReleasedRow] {
 
 spec fn survivors_in(rows: [ObjectRow], run: Run, site: SiteId) -> [Survivor] {
   rows
-    .filter(((_, object)) => object.site == site and object.sequence >= run.ended_before)
+    .filter(((_, object)) => object.site == site and object.sequence >= run.unlisted_before)
     .map(((_, object)) => Survivor {
       born: object.born,
       bytes: object.bytes,
@@ -134,7 +134,7 @@ fn Heaps.add_survivors(self, run: Run, edit by_id: List<History>) {
     spec seen += [(row.key(), row.value())]
     prove @objects_of(run.id).has((row.key(), row.value()))
     Object { site, bytes, born, sequence } = row.value()
-    if run.has_ended(sequence) { continue }
+    if run.is_unlisted(sequence) { continue }
     by_id[site].survivors.push(Survivor { born, bytes, is_uncertain: run.is_uncertain(sequence) })
   }
 

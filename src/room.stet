@@ -54,7 +54,7 @@ pub type Growth = new_objects | other
 // Returns whether there's room, once that of the runs that have ended has been taken back.
 pub fn make_room_for(growth: Growth) -> Bool {
   if has_room_for(growth) { return true }
-  remove_ended_objects()
+  remove_ended_runs()
   has_room_for(growth)
 }
 
@@ -128,7 +128,7 @@ fn try_run<R: Copy + Owned, E: Copy>(
 fn make_room_to_judge(used: net.Metric, max_wait: Duration) {
   began = Clock.monotonic()
   while spare_bytes(used) < 0 and Clock.monotonic() - began < max_wait {
-    remove_ended_objects()
+    remove_ended_runs()
     if tasks.sleep(20ms) is not :woke { return }
   }
 }
@@ -143,9 +143,9 @@ pub fn hold_report<E>(bytes: Size, send: fn() fails E | Rejection) {
 
 // ## Giving room back
 
-pub fn remove_ended_objects() {
-  while database.state().has_ended_objects() {
-    free_space((state, _) => state.remove_some_ended_objects())
+pub fn remove_ended_runs() {
+  while database.state().has_ended_runs() {
+    free_space((state, _) => state.remove_some_of_ended_runs())
   }
 }
 

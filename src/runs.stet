@@ -1,4 +1,5 @@
 // A run is one life of an instance's process, from its start to its restart.
+import server/store
 import ./events { Event }
 import ./rejection { Rejection }
 import ./units { Millis, Name, Sequence, StartTime }
@@ -23,10 +24,13 @@ pub data Run {
   earlier_names: List<Name> = [],  // Those of the instance's last few runs.
   started: StartTime? = none,      // From the HELLO that began it.
   last_recount: Int = 0,           // The number of the latest RECOUNT, or 0 if there was none.
-  // A recount has ended the objects that were last reported before this event. They can be too many
-  // to remove in one change, so their rows stay for a while. It's 0 again once those are gone.
-  ended_before: Int = 0,
-} where 0 <= last_lost <= last_sequence and 0 <= ended_before <= last_recount <= last_sequence
+  // An object that was last reported before this event is *unlisted*: a recount left it out, so
+  // it's no longer alive. There can be too many to remove in one change, so their rows stay for a
+  // while. This is 0 again once those are gone.
+  unlisted_before: Int = 0,
+} where 0 <= last_lost <= last_sequence and 0 <= unlisted_before <= last_recount <= last_sequence
+
+pub Run is store.Row { unlisted_before as "ended_before" }
 
 // The `earlier_names` of the run that replaces this one. A name is there once for each run that had
 // it, and may be the new run's own.
@@ -56,11 +60,13 @@ pub fn Run.advance(edit self, event: Event) {
   }
 
   if event.action is :begin_recount { @last_recount = event.sequence }
-  if event.action is :end_recount and @last_recount > @last_lost { @ended_before = @last_recount }
+  if event.action is :end_recount and @last_recount > @last_lost {
+    @unlisted_before = @last_recount
+  }
 }
 
-// Whether a recount has ended an object that was last reported by event `sequence`.
-pub fn Run.has_ended(self, sequence: Sequence) -> Bool { sequence < @ended_before }
+// Whether a recount has left out an object that was last reported by event `sequence`.
+pub fn Run.is_unlisted(self, sequence: Sequence) -> Bool { sequence < @unlisted_before }
 
 // Whether a lost event could have released an object that was last reported by event `sequence`.
 pub fn Run.is_uncertain(self, sequence: Sequence) -> Bool { sequence < @last_lost }

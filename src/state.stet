@@ -19,12 +19,12 @@ pub type State {
   pub readonly heaps: Heaps = Heaps(),
   pub readonly postmortems: Archive = store.Table(),
   // When each run ended whose rows are still in `heaps`. They're too many to remove in one change.
-  unswept: store.Table<RunId, Moment> = store.Table(),
+  ended_runs: store.Table<RunId, Moment> = store.Table(),
   last_run_id: RunId = 0,
   debts: Debts = store.Table(),
 }
 
-pub State is store.Tables
+pub State is store.Tables { ended_runs as "unswept" }
 
 pub const database = saved_state.Database<State>.new()
 
@@ -98,13 +98,13 @@ spec fn State.uses_only_given_ids(self) -> Bool {
     if @runs.row(key) is some(run) { run.id <= @last_run_id }
   })
     and (every id: RunId {
-      if id > @last_run_id { @heaps.has_nothing_of(id) and @unswept.row(id) is none }
+      if id > @last_run_id { @heaps.has_nothing_of(id) and @ended_runs.row(id) is none }
     })
 }
 
 spec fn State.sweeps_only_ended_runs(self) -> Bool {
   every key: InstanceKey {
-    if @runs.row(key) is some(run) { @unswept.row(run.id) is none }
+    if @runs.row(key) is some(run) { @ended_runs.row(run.id) is none }
   }
 }
 
@@ -217,7 +217,7 @@ fn State.end_run(edit self, key: InstanceKey, run: Run, now: Moment, min_period:
 
   @runs.remove(key)
   @debts.remove(run.id)
-  @unswept.insert(run.id, now)
+  @ended_runs.insert(run.id, now)
 }
 
 // Whether these sites of a run that ended at `now` are saved, if there are any, and the postmortems
@@ -449,14 +449,15 @@ pub fn State.owed_bytes(self) -> Int {
 
 // ## Sweeping
 
-pub fn State.has_ended_objects(self) -> Bool { @unswept.size() > 0 }
+pub fn State.has_ended_runs(self) -> Bool { @ended_runs.size() > 0 }
 
-pub fn State.remove_some_ended_objects(edit self) {
-  [id] = @unswept.all().limit(1).keys() else return
-  if not @heaps.remove_some(id) { @unswept.remove(id) }
+// Removes a batch of the rows that ended runs have left in `heaps`.
+pub fn State.remove_some_of_ended_runs(edit self) {
+  [id] = @ended_runs.all().limit(1).keys() else return
+  if not @heaps.remove_some_of_ended_run(id) { @ended_runs.remove(id) }
 }
 
-// Removes a batch of the rows that a recount has left, and returns whether there may be more.
+// Removes a batch of the rows of a run's unlisted objects, and returns whether there may be more.
 pub fn State.remove_some_unlisted(edit self, key: InstanceKey) -> Bool {
   var run = @runs.get(key) else return false
   may_have_more = @heaps.remove_some_unlisted(edit run)

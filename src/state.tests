@@ -5,7 +5,7 @@ import ./findings
 fn State.alive(self, hello: Hello) -> List<Text> {
   run = @runs.get(hello.key()) else return []
   @heaps.objects.all().under(run.id).values().filter_map(object => {
-    if run.has_ended(object.sequence) { return none }
+    if run.is_unlisted(object.sequence) { return none }
     "{object.bytes}@{object.born}{if run.is_uncertain(object.sequence) { "?" } else { "" }}"
   })
 }
@@ -234,7 +234,7 @@ test "sweeping removes a run that has more sites and releases than objects" {
   var state = State()
   send(edit state, web_1, List.filled_by(6_000, i => "ALLOC {i + 1} {i * hour} a 8 1 site-{i}"))
   send(edit state, Hello { ..web_1, run: "second" }, [])
-  while state.has_ended_objects() { state.remove_some_ended_objects() }
+  while state.has_ended_runs() { state.remove_some_of_ended_runs() }
 
   expect state.heaps.sites.size() == 0 and state.heaps.released.size() == 0
 }
@@ -244,7 +244,7 @@ test "sweeping removes all of an ended run's rows, and no others" {
   send(edit state, web_1, List.filled_by(12_000, i => "ALLOC {i + 1} 1 {i} 8 1 site-{i % 7}"))
   send(edit state, web_1, ["FREE 12001 {hour} 0"])
   send(edit state, Hello { ..web_1, run: "second" }, ["ALLOC 1 5 a 16 1 x"])
-  while state.has_ended_objects() { state.remove_some_ended_objects() }
+  while state.has_ended_runs() { state.remove_some_of_ended_runs() }
 
   expect state.alive(web_1) == ["16@5"]
   expect state.heaps.objects.size() == 1 and state.heaps.sites.size() == 1
@@ -407,7 +407,7 @@ fn expect_same_as_model(steps: [(Bool, Step)]) {
     hello = Hello { ..hellos[actor], run: "run-{models[actor].restarts}", startup: model_startup }
     send(edit state, hello, lines)
     if step is :sweep {
-      state.remove_some_ended_objects()
+      state.remove_some_of_ended_runs()
       _ = state.remove_some_unlisted(hello.key())
     }
 

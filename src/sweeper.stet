@@ -21,7 +21,7 @@ pub fn sweep_until_canceled(forget_after: Duration, min_period: Period) {
     {
       // Removals come first, since ending a run needs room for its postmortem.
       trim_postmortems()
-      room.remove_ended_objects()
+      room.remove_ended_runs()
       remove_unlisted_objects()
       remove_old_postmortems()
       end_silent_runs(silences, forget_after, min_period)
@@ -54,7 +54,7 @@ fn end_silent_runs(silences: Map<RunId, Silence>, forget_after: Duration, min_pe
 
 fn remove_unlisted_objects() {
   for (key, run) in database.state().runs.all().to_list() {
-    var may_have_more = run.ended_before > 0
+    var may_have_more = run.unlisted_before > 0
     while may_have_more {
       may_have_more = free_space((state, _) => state.remove_some_unlisted(key))
     }

@@ -22,7 +22,7 @@ test "a replaced run's objects are gone after the next sweep, and its successor'
   }
 }
 
-test "the rows that a recount has ended are gone after the next sweep, and no others" {
+test "the rows of unlisted objects are gone after the next sweep, and no others" {
   with saved_state.Store = database.open_in("data") {
     database.change(rules.no_caller(), (state, _) => {
       send(edit state, web_2, ["ALLOC 1 5 a 32 1 cart"])
@@ -37,7 +37,7 @@ test "the rows that a recount has ended are gone after the next sweep, and no ot
 
     tasks.limit_waits(90s, () => sweep_until_canceled(24h, hour))
     expect database.state().heaps.objects.all().values().map(object => object.bytes) == [32, 16]
-    expect database.state().runs.get(web_1.key())?.ended_before == 0
+    expect database.state().runs.get(web_1.key())?.unlisted_before == 0
   }
 }
 
