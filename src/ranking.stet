@@ -71,7 +71,7 @@ spec fn findings_on(
 
   (_, run) = instances.last() else return []
   earlier = findings_on(state, instances[..instances.size - 1], site, min_period)
-  if state.heaps.finding(run, site, min_period) is some(finding) {
+  if state.heaps.judge_site(run, site, min_period) is some(finding) {
     earlier + [finding]
   } else {
     earlier
@@ -122,7 +122,7 @@ fn add_run(
   claim every site: Site {
     every found: List<Finding> {
       if scope.has(site) and is_summed_up(old summaries, site, found) {
-        match state.heaps.finding(run, site, min_period) {
+        match state.heaps.judge_site(run, site, min_period) {
           some(finding) => is_summed_up(summaries, site, found + [finding])
           none => is_summed_up(summaries, site, found)
         }
@@ -130,7 +130,7 @@ fn add_run(
     }
   }
 
-  judged = state.heaps.findings(run, min_period)
+  judged = state.heaps.judge_sites(run, min_period)
   for site, finding in judged {
     invariant every name: Site {
       if judged.get(name) is some(known) and not _rest.has(name) and scope.has(name) {
@@ -222,7 +222,7 @@ fn suspect_sites(state: State, instances: [(InstanceKey, Run)], min_period: Peri
 
   var sites = Set<Site>()
   for (_, run) in instances {
-    for site, finding in state.heaps.findings(run, min_period) {
+    for site, finding in state.heaps.judge_sites(run, min_period) {
       if finding.verdict.is_suspect { sites.add(site) }
     }
   }

@@ -72,7 +72,7 @@ fn evidence(state: State, service: Name, site: Site, min_period: Period) -> List
   claim if succeeds {
     asked = runs_of(state, service)
     result.size == findings_on(state, asked, site, min_period).size and every (key, run) in asked {
-      if state.heaps.finding(run, site, min_period) is some(found) {
+      if state.heaps.judge_site(run, site, min_period) is some(found) {
         result.has(evidence_line(key.1, run, found))
       }
     }
@@ -88,12 +88,12 @@ fn evidence(state: State, service: Name, site: Site, min_period: Period) -> List
   for done, ((_, instance), run) in instances {
     invariant lines.size == findings_on(state, instances[..done], site, min_period).size
     invariant every (key, earlier) in instances[..done] {
-      if state.heaps.finding(earlier, site, min_period) is some(found) {
+      if state.heaps.judge_site(earlier, site, min_period) is some(found) {
         lines.has(evidence_line(key.1, earlier, found))
       }
     }
 
-    finding = state.heaps.finding(run, site, min_period) else continue
+    finding = state.heaps.judge_site(run, site, min_period) else continue
     lines.push(evidence_line(instance, run, finding))
   }
 

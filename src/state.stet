@@ -146,7 +146,7 @@ pub fn State.greet(edit self, hello: Hello, now: Moment, min_period: Period) -> 
         hello.key(),
         was,
         now,
-        postmortems.sites_to_keep((old @heaps).findings(was, min_period)),
+        postmortems.sites_to_keep((old @heaps).judge_sites(was, min_period)),
       )
   }
 
@@ -206,11 +206,11 @@ fn State.end_run(edit self, key: InstanceKey, run: Run, now: Moment, min_period:
     key,
     run,
     now,
-    postmortems.sites_to_keep((old @heaps).findings(run, min_period)),
+    postmortems.sites_to_keep((old @heaps).judge_sites(run, min_period)),
   )
 
   (service, instance) = key
-  sites = postmortems.sites_to_keep(@heaps.findings(run, min_period))
+  sites = postmortems.sites_to_keep(@heaps.judge_sites(run, min_period))
   if not sites.is_empty() {
     archives.add(edit @postmortems, (service, now, run.id), Postmortem { instance, run, sites })
   }
@@ -254,7 +254,7 @@ pub fn State.end_if_silent(
         key,
         was,
         now,
-        postmortems.sites_to_keep((old @heaps).findings(was, min_period)),
+        postmortems.sites_to_keep((old @heaps).judge_sites(was, min_period)),
       )
   } else {
     identical(self, old self)
