@@ -5,20 +5,9 @@ import ./events { Event }
 import ./heaps { Heaps }
 import ./postmortems { max_other_sites }
 import ./runs { InstanceKey, Run, RunId }
+import ./sizes
 import ./trends { min_occupied_periods }
 import ./units { Site }
-
-// These were measured, and test/restarts.stet fails if they're far out.
-const min_bytes_per_object = 22
-const min_bytes_per_site = 14
-
-// What a postmortem takes for each line and each name, beyond their text. A line's includes 70
-// bytes for its site, since short sites that differ little are stored in less than their length.
-const bytes_per_line = 270
-const bytes_per_name = 32
-
-// An instance remembers the names of its last 16 runs, so restarts alone can take this much.
-pub const max_bytes_per_instance = 5_000
 
 // A run's sites are stored with the start that they share just once, but a postmortem has each in
 // full. `shared_bytes` is the longest such start, among the run's first so many `sites`.
@@ -50,16 +39,14 @@ pub fn update(edit debts: Debts, heaps: Heaps, key: InstanceKey, run: Run, batch
 
   // Time alone can make a suspect of any site that has an object for each period that a leak needs.
   lines = min(min(sites, objects), objects / min_occupied_periods + max_other_sites)
-  names = ([key.0, key.1, run.name] + run.earlier_names).sum(name => name.size + bytes_per_name)
-  taken = if lines == 0 { 0 } else { lines * (bytes_per_line + allocated(shared_bytes)) + names }
-  given_back = objects * min_bytes_per_object + sites * min_bytes_per_site
+
+  // The rest of a site's text is left out on both sides, since the run gives that back too.
+  taken = sizes.of_postmortem(lines, shared_bytes, [key.0, key.1, run.name] + run.earlier_names)
+  given_back = sizes.min_of_run(objects, sites)
 
   debt = Debt { bytes: max(taken - given_back, 0), sites, shared_bytes }
   if debt != before { debts.put(run.id, debt) }
 }
-
-// The memory for a text is rounded up by as much as a quarter, so by an eighth on average.
-fn allocated(text_bytes: Int) -> Int { text_bytes * 9 / 8 }
 
 // No site shares more with this one than its neighbors do.
 fn longest_shared_start(heaps: Heaps, run: RunId, site: Site) -> Size {

@@ -205,9 +205,7 @@ fn has_few_sites(state: State, instances: [(InstanceKey, Run)]) -> Bool {
   for (_, run) in instances {
     for row in state.heaps.sites.all().under(run.id) {
       (_, site) = row.key()
-
-      // A summary is kept under a copy of its site.
-      if sites.add(site) { bytes += 2 * site.size + 200 }
+      if sites.add(site) { bytes += sizes.of_summary(site) }
       if bytes > max_bytes_to_sum_up { return false }
     }
   }

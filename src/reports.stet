@@ -5,6 +5,7 @@ import ./postmortems { JudgedSite, Postmortem }
 import ./protocol { Query }
 import ./rejection { Rejection }
 import ./runs { InstanceKey, Run }
+import ./sizes
 import ./state { State }
 import ./units { Name, Period, Site }
 import ./walks

@@ -9,12 +9,11 @@ import server/rules
 import server/slots
 import ./rejection { Rejection }
 import ./runs { Run }
+import ./sizes
 import ./state { database, State }
 
 // A report of up to this many bytes is sent whatever else is.
 const max_short_report = 256 << 10
-
-const max_bytes_per_line = 1_300  // Of a postmortem.
 
 // What's kept free below the point where the runtime stops large tasks. Each is in addition to
 // those above it. A limit of under 512 MB keeps less, in proportion.
@@ -86,7 +85,7 @@ pub fn end_run<R: Copy + Owned, E: Copy>(
   work: concurrent fn() -> R fails E | Rejection | error.Error,
 ) -> R {
   sites = database.state().heaps.sites.count_under(run.id)
-  judge((sites + 4) * max_bytes_per_line, () => {
+  judge(sizes.max_of_postmortem(sites), () => {
     make_room_to_judge(:memory_long_lived, max_wait: 2s)
     work()
   })

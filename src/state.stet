@@ -9,6 +9,7 @@ import ./hellos { Effect, Hello }
 import ./postmortems { JudgedSite, Postmortem }
 import ./rejection { Rejection }
 import ./runs { InstanceKey, Run, RunId }
+import ./sizes
 import ./units { Name, Period, StartTime }
 
 const max_instances = 10_000
@@ -443,9 +444,7 @@ spec fn is_recounting(run: Run, batch: [Event], last: Int) -> Bool {
 // ## Memory
 
 // How much more memory the data could take with no more events, just by runs ending.
-pub fn State.owed_bytes(self) -> Int {
-  debts.total(@debts) + @runs.size() * debts.max_bytes_per_instance
-}
+pub fn State.owed_bytes(self) -> Int { debts.total(@debts) + @runs.size() * sizes.max_of_instance }
 
 // ## Sweeping
 

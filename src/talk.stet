@@ -10,11 +10,11 @@ import ./protocol
 import ./rejection { Rejection }
 import ./reports
 import ./room
+import ./sizes
 import ./state { database }
 import ./units { Period }
 
 const max_line_size = 2_048
-const overhead_per_line = 40
 
 pub const options: listener.Options = listener.Options {
   idle_timeout: 5m,
@@ -94,7 +94,8 @@ fn send_report(edit connection: listener.Connection, query: protocol.Query, min_
   // Lines are copied on their way out of another task, and POSTMORTEM has no memory to spare. But
   // it's quick, so it's only measured there, and built again here once it has its room.
   if query is :postmortem(_) {
-    bytes = room.build_report(() => memory_of(reports.answer(database.state(), query, min_period)))
+    bytes =
+      room.build_report(() => sizes.of_report(reports.answer(database.state(), query, min_period)))
     return room.hold_report(bytes, () => {
       lines = reports.answer(database.state(), query, min_period)
       send_lines(edit connection, lines)
@@ -107,10 +108,8 @@ fn send_report(edit connection: listener.Connection, query: protocol.Query, min_
     cores.compute(() => reports.answer(snapshot, query, min_period)) else fail Rejection.down
   })
 
-  room.hold_report(memory_of(lines), () => send_lines(edit connection, lines))
+  room.hold_report(sizes.of_report(lines), () => send_lines(edit connection, lines))
 }
-
-fn memory_of(lines: [Text]) -> Size { lines.sum(line => line.size + overhead_per_line) }
 
 fn send_lines(edit connection: listener.Connection, lines: [Text]) {
   connection.send("OK {lines.size}\n")

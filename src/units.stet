@@ -22,6 +22,8 @@ pub type Bytes = Int where 0 <= it <= 1 << 40
 // A sum of `Bytes`, with at most one for each of a run's events.
 pub type TotalBytes = i128 where 0 <= it <= 1 << 102
 
+pub const max_site_size = 1_024
+
 // A place in the code. Reports print it, so it can't hold anything that would control a terminal.
 pub type Site = Text where is_site(it)
 
@@ -34,5 +36,5 @@ fn is_name(text: Str) -> Bool {
 }
 
 fn is_site(text: Str) -> Bool {
-  1 <= text.size <= 1_024 and text.chars.all(c => not c.is_unsafe_to_print())
+  1 <= text.size <= max_site_size and text.chars.all(c => not c.is_unsafe_to_print())
 }
