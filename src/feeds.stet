@@ -2,13 +2,14 @@
 // waits for the disk.
 import error
 import server/rules
+import ./admission { addition_by, make_room_for }
 import ./attempts { Attempts }
-import ./events { Action, Event }
+import ./events { Event }
 import ./heaps { Census }
 import ./hellos { Hello }
 import ./rejection { Rejection }
-import ./room { Growth }
 import ./runs { InstanceKey, Run }
+import ./scheduler
 import ./state { database }
 import ./units { Period }
 
@@ -18,8 +19,8 @@ pub type Feed { key: InstanceKey, pub readonly saved: Run, pending: List<Event> 
 
 pub fn Feed.open(hello: Hello, min_period: Period) -> Feed {
   saved = match database.state().effect_of(hello) {
-    :restart(run) => room.end_run(run, () => greet(hello, min_period))
-    :begin if not room.make_room_for(:other) => refuse_for_memory()
+    :restart(run) => scheduler.end_run(run, () => greet(hello, min_period))
+    :begin if not make_room_for(:other) => refuse_for_memory()
     else => greet(hello, min_period)
   } catch e {
     note_attempt(hello)
@@ -40,7 +41,7 @@ fn greet(hello: Hello, min_period: Period) -> Run {
 
 pub fn Feed.add(edit self, take event: Event) {
   is_new = event.sequence >= @saved.next_sequence()
-  if is_new and growth_by(event.action) is some(growth) and not room.make_room_for(growth) {
+  if is_new and addition_by(event.action) is some(addition) and not make_room_for(addition) {
     @save()
     refuse_for_memory()
   }
@@ -81,15 +82,6 @@ fn note_attempt(hello: Hello) {
   match database.state().effect_of(hello) {
     :resume(run) | :join(run) | :restart(run) => Attempts.note(run.id)
     :begin | :refuse => {}
-  }
-}
-
-// A move can scatter the table of objects, and a release can add a row to that of releases.
-fn growth_by(action: Action) -> Growth? {
-  match action {
-    :allocate(_, _, _) | :alive(_, _, _, _) => :new_objects
-    :release(_) | :move(_, _) => :other
-    :tick | :begin_recount | :end_recount => none
   }
 }
 

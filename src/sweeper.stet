@@ -2,8 +2,9 @@
 import tasks
 import ./archives
 import ./attempts { Attempts }
-import ./room { free_space }
+import ./removals { free_space, remove_ended_runs }
 import ./runs { RunId }
+import ./scheduler
 import ./state { database }
 import ./units { Name, Period }
 
@@ -21,7 +22,7 @@ pub fn sweep_until_canceled(forget_after: Duration, min_period: Period) {
     {
       // Removals come first, since ending a run needs room for its postmortem.
       trim_postmortems()
-      room.remove_ended_runs()
+      remove_ended_runs()
       remove_unlisted_objects()
       remove_old_postmortems()
       end_silent_runs(silences, forget_after, min_period)
@@ -45,7 +46,7 @@ fn end_silent_runs(silences: Map<RunId, Silence>, forget_after: Duration, min_pe
   for (key, run) in database.state().runs.all().to_list() {
     silence = silences.get(run.id) else continue
     if Clock.monotonic() - silence.since >= forget_after {
-      room.end_run(run, () => {
+      scheduler.end_run(run, () => {
         free_space((state, now) => state.end_if_silent(key, silence.heard_at, now, min_period))
       })
     }

@@ -9,7 +9,7 @@ import ./feeds { Feed }
 import ./protocol
 import ./rejection { Rejection }
 import ./reports
-import ./room
+import ./scheduler
 import ./sizes
 import ./state { database }
 import ./units { Period }
@@ -94,21 +94,22 @@ fn send_report(edit connection: listener.Connection, query: protocol.Query, min_
   // Lines are copied on their way out of another task, and POSTMORTEM has no memory to spare. But
   // it's quick, so it's only measured there, and built again here once it has its room.
   if query is :postmortem(_) {
-    bytes =
-      room.build_report(() => sizes.of_report(reports.answer(database.state(), query, min_period)))
-    return room.hold_report(bytes, () => {
+    bytes = scheduler.build_report(
+      () => sizes.of_report(reports.answer(database.state(), query, min_period))
+    )
+    return scheduler.hold_report(bytes, () => {
       lines = reports.answer(database.state(), query, min_period)
       send_lines(edit connection, lines)
     })
   }
 
   // The others read all of a service's objects, so they let other connections go on meanwhile.
-  lines = room.build_report(() => {
+  lines = scheduler.build_report(() => {
     snapshot = database.state()
     cores.compute(() => reports.answer(snapshot, query, min_period)) else fail Rejection.down
   })
 
-  room.hold_report(sizes.of_report(lines), () => send_lines(edit connection, lines))
+  scheduler.hold_report(sizes.of_report(lines), () => send_lines(edit connection, lines))
 }
 
 fn send_lines(edit connection: listener.Connection, lines: [Text]) {
