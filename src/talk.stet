@@ -90,26 +90,28 @@ fn serve_requests(edit connection: listener.Connection, min_period: Period) {
 
 fn send_report(edit connection: listener.Connection, query: protocol.Query, min_period: Period) {
   connection.flush()
+  draft = scheduler.build_report(() => draft_report(query, min_period))
+  scheduler.hold_report(draft.bytes, () => match draft.lines {
+    some(lines) => send_lines(edit connection, lines)
+    none => send_lines(edit connection, reports.answer(database.state(), query, min_period))
+  })
+}
 
-  // Lines are copied on their way out of another task, and POSTMORTEM has no memory to spare. But
-  // it's quick, so it's only measured there, and built again here once it has its room.
+// How much room a report needs. Without its lines, it's built again once it has that room.
+data Draft { bytes: Size, lines: List<Text>? = none }
+
+fn draft_report(query: protocol.Query, min_period: Period) -> Draft {
+  snapshot = database.state()
+
+  // A draft is copied on its way out of its task, and the largest POSTMORTEM has no memory to spare
+  // for that. But it's quick to build twice.
   if query is :postmortem(_) {
-    bytes = scheduler.build_report(
-      () => sizes.of_report(reports.answer(database.state(), query, min_period))
-    )
-    return scheduler.hold_report(bytes, () => {
-      lines = reports.answer(database.state(), query, min_period)
-      send_lines(edit connection, lines)
-    })
+    return Draft { bytes: sizes.of_report(reports.answer(snapshot, query, min_period)) }
   }
 
   // The others read all of a service's objects, so they let other connections go on meanwhile.
-  lines = scheduler.build_report(() => {
-    snapshot = database.state()
-    cores.compute(() => reports.answer(snapshot, query, min_period)) else fail Rejection.down
-  })
-
-  scheduler.hold_report(sizes.of_report(lines), () => send_lines(edit connection, lines))
+  lines = cores.compute(() => reports.answer(snapshot, query, min_period)) else fail Rejection.down
+  Draft { bytes: sizes.of_report(lines), lines }
 }
 
 fn send_lines(edit connection: listener.Connection, lines: [Text]) {
