@@ -1,7 +1,7 @@
 # Notes
 
 ## Open questions
-There are none.
+- Should a `HELLO` with the current run's name and an earlier start time break that run's silence while the disk is failing? It does today, as any `HELLO` that can't be saved does unless it would get `ERR ended`. On a good disk it doesn't.
 
 ## Rules that must always hold
 1. Memory that was allocated only at startup is never called a leak. Alive or released, it never makes a site a suspect.
